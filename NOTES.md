@@ -1,0 +1,26 @@
+# Notes
+
+## Open questions
+SPEC.md is a short brief. These are the choices that its owner might want otherwise.
+
+- **Does the meter follow real time?** No. Its clock moves only with the pulse stream, so a ride can
+  be replayed exactly, and a night ride takes no time to try. A standing taxi is a stream of zeros.
+- **Is there one meter, or one for each developer?** One for each server, shared by all connections,
+  so that one program can play the wheel while the app polls. It has no sign-in and saves nothing.
+- **What does a paused ride cost?** Nothing, even if the taxi moves. Waiting that the passenger
+  should pay for needs no pause, since it's slow traffic.
+- **Which pulses are implausible, and who pays for them?** Those of a second that would be faster
+  than 200 km/h. That second is free and is reported, and the ride goes on. A sudden change of speed
+  isn't suspect, so that a developer needn't simulate acceleration.
+- **What is a whole-number item?** Whole rupees, rounded down, in the passenger's favor.
+- **Is the tariff an official one?** No tariff is built in. The one in README.md is made up.
+
+## What must always hold
+1. I never pay for both time and distance for the same moment: it's time in slow traffic, and
+   distance otherwise.
+2. The items on my receipt are whole rupees, and they add up to my fare.
+3. My fare is the same however often the app asked for it.
+4. Nobody can change the tariff, the wheel calibration or the clock while my ride is open.
+5. I pay nothing for implausible pulses or for a pause, and my fare is final once my ride has ended.
+6. I pay night rates only for the part of my ride that was at night.
+7. Rounding never costs me anything, and the fare on the meter never goes down during a ride.
