@@ -1,0 +1,6 @@
+// Why a request was refused.
+pub type Refusal =
+  | unknown_command
+  | bad_argument  // One is missing, left over, malformed or out of range.
+
+pub fn Refusal.reply(self) -> Text { "ERR {@name}" }
