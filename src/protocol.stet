@@ -1,17 +1,21 @@
 // Parses a line into a request. README.md lists the commands.
 import ./refusal { Refusal }
-import ./wheel { Calibration }
+import ./tariff { Fee, Price, Rate, Rates, Tariff }
+import ./wheel { Calibration, Speed }
 
 // A query only reads the meter, and a command may change it.
 pub type Request = query(Query) | command(Command)
 
-pub type Query = | calibration
+pub type Query = tariff | calibration
 
-pub type Command = | calibrate(Calibration)
+pub type Command = load_tariff(Tariff) | calibrate(Calibration)
 
 pub fn parse(line: [u8]) -> Request {
   text = line.utf8() else fail Refusal.unknown_command
-  match text.words().list()[..] {
+  words = text.words().list()
+  match words[..] {
+    ["TARIFF"] => :query(:tariff)
+    ["TARIFF", ..] => :command(:load_tariff(parse_tariff(words[1..])))
     ["CALIBRATION"] => :query(:calibration)
     ["CALIBRATION", pulses] =>
       :command(:calibrate(Calibration.of(parse_number(pulses)) else fail Refusal.bad_argument))
@@ -20,6 +24,48 @@ pub fn parse(line: [u8]) -> Request {
   }
 }
 
-fn is_command(word: Str) -> Bool { word is "CALIBRATION" }
+fn is_command(word: Str) -> Bool { word is "TARIFF" | "CALIBRATION" }
 
 fn parse_number(word: Str) -> Int { word.parse_digits(10) else fail Refusal.bad_argument }
+
+fn parse_fee(word: Str) -> Fee { Fee.of(parse_number(word)) else fail Refusal.bad_argument }
+
+fn parse_rate(word: Str) -> Rate {
+  price = Price.read(word) else fail Refusal.bad_argument
+  Rate.of(price) else fail Refusal.bad_argument
+}
+
+// ## Tariffs
+
+// Each word is NAME=VALUE, and they may come in any order.
+fn parse_tariff(words: [Str]) -> Tariff {
+  var fields = Fields(words)
+  tariff = Tariff {
+    flag_fall: parse_fee(fields.remove("flag_fall")),
+    slow_kmh: Speed.of(parse_number(fields.remove("slow_kmh"))) else fail Refusal.bad_argument,
+    rates: Rates {
+      per_km: parse_rate(fields.remove("per_km")),
+      per_minute: parse_rate(fields.remove("per_minute")),
+    },
+  }
+
+  if not fields.unread.is_empty() { fail Refusal.bad_argument }
+  tariff
+}
+
+type Fields { unread: Map<Text, Text> }
+
+fn Fields.new(words: [Str]) -> Fields {
+  var unread = Map<Text, Text>()
+  for word in words {
+    (name, value) = word.cut('=')
+    if unread.has(name) { fail Refusal.bad_argument }
+    unread[name] = value else fail Refusal.bad_argument
+  }
+
+  Fields { unread }
+}
+
+fn Fields.remove(edit self, name: Str) -> Text {
+  @unread.swap_remove(name) else fail Refusal.bad_argument
+}
