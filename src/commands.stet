@@ -1,13 +1,16 @@
 // Carries out each request, and words its reply.
+import ./clock
 import ./meter { Meter }
 import ./protocol { Command, Query }
 import ./refusal { Refusal }
 import ./tariff { Tariff }
+import ./wheel { Run }
 
 pub fn answer(meter: Meter, query: Query) -> Text {
   match query {
     :tariff => "OK {tariff_fields(meter.tariff else fail Refusal.no_tariff)}"
     :calibration => "OK {meter.calibration}"
+    :clock => "OK {clock.format(meter.now)}"
   }
 }
 
@@ -16,9 +19,21 @@ pub fn run(edit meter: Meter, command: Command) -> Text {
   match command {
     :load_tariff(tariff) => meter.load_tariff(tariff)
     :calibrate(calibration) => meter.calibrate(calibration)
+    :set_clock(now) => meter.set_clock(now)
+    :pulses(runs) => return count_pulses(edit meter, runs)
   }
 
   "OK"
+}
+
+fn count_pulses(edit meter: Meter, runs: [Run]) -> Text {
+  var implausible_seconds = 0
+  for run in runs {
+    meter.count_pulses(run)
+    if not wheel.is_plausible(run.pulses, meter.calibration) { implausible_seconds += run.seconds }
+  }
+
+  "OK implausible_seconds={implausible_seconds}"
 }
 
 // These can be sent back after TARIFF, to load the same tariff.

@@ -13,6 +13,14 @@ fn respond(edit meter: Meter, line: Str) -> Text {
   }
 }
 
+fn meter_after(lines: [Str]) -> Meter {
+  var meter = Meter()
+  for line in lines { expect meter.send(line).starts_with("OK") }
+  meter
+}
+
+// ## The wheel and the clock
+
 test "the calibration can be read and set" {
   var meter = Meter()
   expect meter.send("CALIBRATION") == "OK 3600"
@@ -25,6 +33,47 @@ test "a bad calibration is refused" {
   var meter = Meter()
   pulses = each("0", "499", "1000001", "-600", "600.5", "600 600", "99999999999999999999")
   expect meter.send("CALIBRATION {pulses}") == "ERR bad_argument"
+}
+
+test "the clock can be set, and moves with the pulses" {
+  var meter = Meter()
+  expect meter.send("CLOCK") == "OK 2027-01-01T12:00:00"
+  expect meter.send("CLOCK 2028-02-28T23:59") == "OK"
+  expect meter.send("PULSES 0 40x60 35") == "OK implausible_seconds=0"
+  expect meter.send("CLOCK") == "OK 2028-02-29T00:00:02"
+}
+
+test "a bad time is refused" {
+  var meter = Meter()
+  now = each(
+    "12:00:00",
+    "2027-01-07",
+    "2027-02-29T12:00:00",
+    "2027-01-07T24:00:00",
+    "2027-01-07T12:00:00.5",
+    "2027-01-07T12:00:00Z",
+    "1969-12-31T23:59:59",
+  )
+  expect meter.send("CLOCK {now}") == "ERR bad_argument"
+}
+
+test "a second that would be faster than 200 km/h is implausible" {
+  var meter = Meter()
+  expect meter.send("PULSES 200x9 201x3 0 72057594037927936") == "OK implausible_seconds=4"
+  expect meter.send("CALIBRATION 1000") == "OK"
+  expect meter.send("PULSES 55x9 56") == "OK implausible_seconds=1"
+}
+
+test "bad pulses are refused, and so is more than a day of them" {
+  var meter = Meter()
+  runs = each("", "-1", "1.5", "x5", "5x", "5x0", "5x2x2", "5 five", "0x86401", "0x86400 0")
+  expect meter.send("PULSES {runs}") == "ERR bad_argument"
+}
+
+test "the clock stops at the end of the year 9999" {
+  var meter = meter_after(["CLOCK 9999-12-30T23:59:59", "PULSES 0x86400"])
+  expect meter.send("PULSES 0") == "ERR clock_at_end"
+  expect meter.send("CLOCK") == "OK 9999-12-31T23:59:59"
 }
 
 // ## Tariffs

@@ -19,6 +19,14 @@ test "connections share one meter, and a refusal leaves a connection open" {
   })
 }
 
+test "pulses that are refused partway change nothing" {
+  with_server(() => {
+    expect send("wheel", "CLOCK 9999-12-31T23:59:00") == "OK"
+    expect send("wheel", "PULSES 0x59 0") == "ERR clock_at_end"
+    expect send("wheel", "CLOCK") == "OK 9999-12-31T23:59:00"
+  })
+}
+
 test "a line that isn't a command closes the connection, and the lines after it aren't run" {
   with_server(() => {
     reply = write_bytes("stranger", "HELLO\nCALIBRATION 4000\n", 1s)

@@ -1,14 +1,22 @@
 // Parses a line into a request. README.md lists the commands.
+import ./clock { LocalTime }
 import ./refusal { Refusal }
 import ./tariff { Fee, Price, Rate, Rates, Tariff }
-import ./wheel { Calibration, Speed }
+import ./wheel { Calibration, Run, RunLength, Speed }
+
+// This keeps one request from holding the meter for long.
+const max_seconds_per_request = clock.seconds_per_day
 
 // A query only reads the meter, and a command may change it.
 pub type Request = query(Query) | command(Command)
 
-pub type Query = tariff | calibration
+pub type Query = tariff | calibration | clock
 
-pub type Command = load_tariff(Tariff) | calibrate(Calibration)
+pub type Command =
+  | load_tariff(Tariff)
+  | calibrate(Calibration)
+  | set_clock(LocalTime)
+  | pulses(List<Run>)
 
 pub fn parse(line: [u8]) -> Request {
   text = line.utf8() else fail Refusal.unknown_command
@@ -19,12 +27,15 @@ pub fn parse(line: [u8]) -> Request {
     ["CALIBRATION"] => :query(:calibration)
     ["CALIBRATION", pulses] =>
       :command(:calibrate(Calibration.of(parse_number(pulses)) else fail Refusal.bad_argument))
+    ["CLOCK"] => :query(:clock)
+    ["CLOCK", now] => :command(:set_clock(clock.parse(now) else fail Refusal.bad_argument))
+    ["PULSES", _, ..] => :command(:pulses(parse_runs(words[1..])))
     [word, ..] if is_command(word) => fail Refusal.bad_argument
     else => fail Refusal.unknown_command
   }
 }
 
-fn is_command(word: Str) -> Bool { word is "TARIFF" | "CALIBRATION" }
+fn is_command(word: Str) -> Bool { word is "TARIFF" | "CALIBRATION" | "CLOCK" | "PULSES" }
 
 fn parse_number(word: Str) -> Int { word.parse_digits(10) else fail Refusal.bad_argument }
 
@@ -33,6 +44,23 @@ fn parse_fee(word: Str) -> Fee { Fee.of(parse_number(word)) else fail Refusal.ba
 fn parse_rate(word: Str) -> Rate {
   price = Price.read(word) else fail Refusal.bad_argument
   Rate.of(price) else fail Refusal.bad_argument
+}
+
+// ## Pulses
+
+fn parse_runs(words: [Str]) -> List<Run> {
+  runs = words.map(word => parse_run(word))
+  if runs.sum(run => run.seconds) > max_seconds_per_request { fail Refusal.bad_argument }
+  runs
+}
+
+// "40" is a second with 40 pulses, and "40x60" is 60 such seconds.
+fn parse_run(word: Str) -> Run {
+  (pulses, seconds) = word.cut('x')
+  Run {
+    pulses: Size.of(parse_number(pulses)) else fail Refusal.bad_argument,
+    seconds: RunLength.of(parse_number(seconds else "1")) else fail Refusal.bad_argument,
+  }
 }
 
 // ## Tariffs

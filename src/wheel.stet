@@ -1,7 +1,8 @@
-// What the wheel's pulses mean.
+// What the wheel's pulses mean. The meter judges them one second at a time.
+import ./clock
 
-// How many pulses make a kilometer. Speed is judged a second at a time, and with fewer than 500, a
-// single pulse would already be more than 7 km/h.
+// How many pulses make a kilometer. With fewer than 500, a single pulse in a second would already
+// be more than 7 km/h, which is too coarse to tell slow traffic by.
 pub type Calibration = Int where 500 <= it <= 1_000_000
 
 // With this one, the number of pulses in a second is the speed in km/h.
@@ -11,3 +12,15 @@ pub const default_calibration: Calibration = 3_600
 pub const top_kmh = 200
 
 pub type Speed = Int where 1 <= it <= top_kmh
+
+// The wheel gives this many pulses in each of this many seconds.
+pub data Run { pulses: Size, seconds: RunLength }
+
+pub type RunLength = Int where 1 <= it <= clock.seconds_per_day
+
+// Returns whether a taxi could give this many pulses in one second.
+pub fn is_plausible(pulses: Size, calibration: Calibration) -> Bool {
+  claim result == (pulses * 3_600 <= top_kmh * calibration)
+
+  pulses <= top_kmh * calibration / 3_600
+}
