@@ -11,6 +11,7 @@ pub fn answer(meter: Meter, query: Query) -> Text {
     :tariff => "OK {tariff_fields(meter.tariff else fail Refusal.no_tariff)}"
     :calibration => "OK {meter.calibration}"
     :clock => "OK {clock.format(meter.now)}"
+    :fare => fare_reply(meter)
   }
 }
 
@@ -21,6 +22,11 @@ pub fn run(edit meter: Meter, command: Command) -> Text {
     :calibrate(calibration) => meter.calibrate(calibration)
     :set_clock(now) => meter.set_clock(now)
     :pulses(runs) => return count_pulses(edit meter, runs)
+    :hire => return "OK ride={meter.hire()}"
+    :end => {
+      meter.end_ride()
+      return fare_reply(meter)
+    }
   }
 
   "OK"
@@ -34,6 +40,12 @@ fn count_pulses(edit meter: Meter, runs: [Run]) -> Text {
   }
 
   "OK implausible_seconds={implausible_seconds}"
+}
+
+fn fare_reply(meter: Meter) -> Text {
+  ride = meter.ride else return "OK status=vacant"
+  "OK status={ride.status.name} ride={ride.number} fare={ride.fare()} seconds={ride.seconds}"
+    + " implausible_seconds={ride.implausible_seconds}"
 }
 
 // These can be sent back after TARIFF, to load the same tariff.

@@ -111,3 +111,63 @@ test "any tariff that the meter shows can be loaded again" (tariff: Tariff) {
   expect meter.send("TARIFF {tariff_fields(tariff)}") == "OK"
   expect meter.tariff == tariff
 }
+
+// ## Rides
+
+// Returns the fare of a ride on `day_tariff`, in which these requests are sent.
+fn fare_after(lines: [Str]) -> Int {
+  var meter = meter_after([day_tariff, "HIRE"])
+  for line in lines { expect meter.send(line).starts_with("OK") }
+  meter.fare()
+}
+
+fn Meter.fare(self) -> Int { (@ride else panic("there's no ride")).fare() }
+
+test "a ride needs a tariff, and is hired once and ended once" {
+  var meter = Meter()
+  expect meter.send("FARE") == "OK status=vacant"
+  expect meter.send("END") == "ERR no_ride"
+  expect meter.send("HIRE") == "ERR no_tariff"
+  expect meter.send(day_tariff) == "OK"
+  expect meter.send("HIRE now") == "ERR bad_argument"
+  expect meter.send("HIRE") == "OK ride=1"
+  expect meter.send("HIRE") == "ERR ride_open"
+  expect meter.send("END") == "OK status=ended ride=1 fare=100 seconds=0 implausible_seconds=0"
+  expect meter.send("END") == "ERR no_ride"
+  expect meter.send("HIRE") == "OK ride=2"
+}
+
+test "slow traffic is charged by time, and anything faster by distance" {
+  expect fare_after(["PULSES 0x600"]) == 100 + 10 * 6
+  expect fare_after(["PULSES 9x3600"]) == 100 + 60 * 6
+  expect fare_after(["PULSES 10x3600"]) == 100 + 10 * 40
+  expect fare_after(["PULSES 60x120 3x60 30x120"]) == 100 + 3 * 40 + 6
+}
+
+test "the changeover speed needn't be a whole number of pulses" {
+  var meter = meter_after([day_tariff, "CALIBRATION 1000", "HIRE", "PULSES 2x60"])  // 7.2 km/h
+  expect meter.fare() == 100 + 6
+  _ = meter.send("PULSES 3x1000")  // 10.8 km/h
+  expect meter.fare() == 100 + 6 + 3 * 40
+}
+
+test "parts of a rupee are carried forward, and not charged until they make a whole one" {
+  expect fare_after(["PULSES 0x9 89"]) == 100
+  expect fare_after(["PULSES 0x9 45", "FARE", "PULSES 0 45"]) == 102
+}
+
+test "implausible seconds are free, and the ride goes on" {
+  var meter = meter_after([day_tariff, "HIRE", "PULSES 60x30 900x600 60x30"])
+  expect meter.send("FARE") == "OK status=hired ride=1 fare=140 seconds=660 implausible_seconds=600"
+}
+
+test "the settings are locked during a ride, and changing them later leaves its fare alone" {
+  change = each(day_tariff.replace("40", "80"), "CALIBRATION 1800", "CLOCK 2027-01-07T23:00")
+  var meter = meter_after([day_tariff, "PULSES 60x60", "HIRE", "PULSES 60x60"])
+  expect meter.send(change) == "ERR ride_open"
+  final = meter.send("END")
+  expect final == "OK status=ended ride=1 fare=140 seconds=60 implausible_seconds=0"
+  expect meter.send(change) == "OK"
+  expect meter.send("PULSES 60x60") == "OK implausible_seconds=0"
+  expect meter.send("FARE") == final
+}

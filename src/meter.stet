@@ -1,6 +1,7 @@
 // The meter, and what may be done to it when.
 import ./clock { LocalTime }
 import ./refusal { Refusal }
+import ./ride { Ride }
 import ./tariff { Tariff }
 import ./wheel { Calibration, Run }
 
@@ -8,19 +9,77 @@ pub type Meter {
   pub readonly tariff: Tariff? = none,
   pub readonly calibration: Calibration = wheel.default_calibration,
   pub readonly now: LocalTime = clock.initial_time,
+  pub readonly ride: Ride? = none,  // The open ride, or else the last one.
 }
+  // An open ride runs on the meter's tariff, calibration and clock.
+  claim if @ride is some(open) and open.is_open() {
+    @tariff == open.tariff
+      and @calibration == open.calibration
+      and @now == open.started + open.seconds
+  }
+  // No method changes the tariff or the calibration while a ride is open.
+  claim every method {
+    if old @has_open_ride() { @tariff == old @tariff and @calibration == old @calibration }
+  }
 
 pub fn Meter.new() -> Meter { Meter {} }
 
-pub fn Meter.load_tariff(edit self, tariff: Tariff) { @tariff = tariff }
+pub fn Meter.has_open_ride(self) -> Bool { @ride is some(latest) and latest.is_open() }
 
-pub fn Meter.calibrate(edit self, calibration: Calibration) { @calibration = calibration }
+fn Meter.check_no_open_ride(self) {
+  if @has_open_ride() { fail Refusal.ride_open }
+}
 
-pub fn Meter.set_clock(edit self, now: LocalTime) { @now = now }
+// ## Settings
+
+pub fn Meter.load_tariff(edit self, tariff: Tariff) {
+  claim if old @has_open_ride() { fails } else { succeeds and @tariff == tariff }
+
+  @check_no_open_ride()
+  @tariff = tariff
+}
+
+pub fn Meter.calibrate(edit self, calibration: Calibration) {
+  claim if old @has_open_ride() { fails } else { succeeds and @calibration == calibration }
+
+  @check_no_open_ride()
+  @calibration = calibration
+}
+
+pub fn Meter.set_clock(edit self, now: LocalTime) {
+  claim if old @has_open_ride() { fails and @now == old @now } else { succeeds and @now == now }
+
+  @check_no_open_ride()
+  @now = now
+}
+
+// ## Rides
+
+// Returns the new ride's number.
+pub fn Meter.hire(edit self) -> Int {
+  claim succeeds == (old @tariff is not none and not old @has_open_ride())
+  claim if succeeds { @has_open_ride() }
+
+  @check_no_open_ride()
+  tariff = @tariff else fail Refusal.no_tariff
+  number = (@ride?.number else 0) + 1
+  @ride = Ride(number, tariff, @calibration, @now)
+  number
+}
+
+pub fn Meter.end_ride(edit self) {
+  claim succeeds == old @has_open_ride() and not @has_open_ride()
+
+  edit latest = @ride else fail Refusal.no_ride
+  if not latest.is_open() { fail Refusal.no_ride }
+  latest.end()
+}
 
 // Lets a run's seconds pass. Nothing else makes time pass for the meter.
 pub fn Meter.count_pulses(edit self, run: Run) {
   claim if succeeds { @now == old @now + run.seconds }
 
-  @now = LocalTime.of(@now + run.seconds) else fail Refusal.clock_at_end
+  later = LocalTime.of(@now + run.seconds) else fail Refusal.clock_at_end
+  if edit @ride is some(latest) and latest.is_open() { latest.count_pulses(run) }
+  @now = later
 }

@@ -10,13 +10,15 @@ const max_seconds_per_request = clock.seconds_per_day
 // A query only reads the meter, and a command may change it.
 pub type Request = query(Query) | command(Command)
 
-pub type Query = tariff | calibration | clock
+pub type Query = tariff | calibration | clock | fare
 
 pub type Command =
   | load_tariff(Tariff)
   | calibrate(Calibration)
   | set_clock(LocalTime)
   | pulses(List<Run>)
+  | hire
+  | end
 
 pub fn parse(line: [u8]) -> Request {
   text = line.utf8() else fail Refusal.unknown_command
@@ -30,12 +32,17 @@ pub fn parse(line: [u8]) -> Request {
     ["CLOCK"] => :query(:clock)
     ["CLOCK", now] => :command(:set_clock(clock.parse(now) else fail Refusal.bad_argument))
     ["PULSES", _, ..] => :command(:pulses(parse_runs(words[1..])))
+    ["HIRE"] => :command(:hire)
+    ["END"] => :command(:end)
+    ["FARE"] => :query(:fare)
     [word, ..] if is_command(word) => fail Refusal.bad_argument
     else => fail Refusal.unknown_command
   }
 }
 
-fn is_command(word: Str) -> Bool { word is "TARIFF" | "CALIBRATION" | "CLOCK" | "PULSES" }
+fn is_command(word: Str) -> Bool {
+  word is "TARIFF" | "CALIBRATION" | "CLOCK" | "PULSES" | "HIRE" | "END" | "FARE"
+}
 
 fn parse_number(word: Str) -> Int { word.parse_digits(10) else fail Refusal.bad_argument }
 

@@ -3,6 +3,9 @@ pub type Refusal =
   | unknown_command
   | bad_argument  // One is missing, left over, malformed or out of range.
   | no_tariff
-  | clock_at_end  // The pulses would take the clock past the year 9999.
+  | no_ride
+  | ride_open      // That has to wait until the ride has ended.
+  | ride_too_long  // The pulses would take the ride past 30 days.
+  | clock_at_end   // The pulses would take the clock past the year 9999.
 
 pub fn Refusal.reply(self) -> Text { "ERR {@name}" }

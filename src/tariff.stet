@@ -6,6 +6,8 @@ pub type Fee = Int where 0 <= it <= 100_000
 
 pub type Price = Decimal(2)  // Rupees and paisa.
 
+pub const paisa_per_rupee = 100
+
 // A price for each kilometer or minute.
 pub type Rate = Price where 0 <= it <= 100_000
 

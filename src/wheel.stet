@@ -3,13 +3,17 @@ import ./clock
 
 // How many pulses make a kilometer. With fewer than 500, a single pulse in a second would already
 // be more than 7 km/h, which is too coarse to tell slow traffic by.
-pub type Calibration = Int where 500 <= it <= 1_000_000
+pub type Calibration = Int where 500 <= it <= max_calibration
+
+const max_calibration = 1_000_000
 
 // With this one, the number of pulses in a second is the speed in km/h.
 pub const default_calibration: Calibration = 3_600
 
 // No taxi goes faster than this.
-pub const top_kmh = 200
+const top_kmh = 200
+
+pub const max_pulses_per_second = top_kmh * max_calibration / 3_600
 
 pub type Speed = Int where 1 <= it <= top_kmh
 
@@ -23,4 +27,8 @@ pub fn is_plausible(pulses: Size, calibration: Calibration) -> Bool {
   claim result == (pulses * 3_600 <= top_kmh * calibration)
 
   pulses <= top_kmh * calibration / 3_600
+}
+
+pub fn is_slower_than(kmh: Speed, pulses: Size, calibration: Calibration) -> Bool {
+  pulses < (kmh * calibration).ceil_div(3_600)
 }

@@ -1,0 +1,71 @@
+// One ride, and what each of its seconds is charged for. It keeps exact counts of pulses and
+// seconds, and never a rounded amount, so asking for the fare can't affect it.
+import ./clock { LocalTime }
+import ./refusal { Refusal }
+import ./tariff { Tariff }
+import ./usage { Seconds, Usage }
+import ./wheel { Calibration, Run }
+
+pub type Status = hired | ended
+
+pub type Ride {
+  pub readonly number: Int,
+  pub readonly tariff: Tariff,
+  pub readonly calibration: Calibration,
+  pub readonly started: LocalTime,
+  pub readonly status: Status = :hired,
+  pub readonly seconds: Seconds = 0,
+  pub readonly usage: Usage = Usage(),
+  pub readonly implausible_seconds: Seconds = 0,
+}
+  // Each second is counted in exactly one way.
+  claim @seconds == @usage.seconds() + @implausible_seconds
+
+pub fn Ride.new(number: Int, tariff: Tariff, calibration: Calibration, started: LocalTime) -> Ride {
+  claim result.fare() == tariff.flag_fall
+
+  Ride { number, tariff, calibration, started }
+}
+
+pub fn Ride.is_open(self) -> Bool { @status is not :ended }
+
+// In whole rupees.
+pub fn Ride.fare(self) -> Int {
+  @tariff.flag_fall
+    + @usage.distance_charge(@tariff.rates, @calibration)
+    + @usage.time_charge(@tariff.rates)
+}
+
+pub fn Ride.end(edit self) {
+  claim not @is_open() and @fare() == old @fare()
+
+  @status = :ended
+}
+
+pub fn Ride.count_pulses(edit self, run: Run) {
+  if @seconds + run.seconds > usage.max_seconds { fail Refusal.ride_too_long }
+  for _ in 0..run.seconds { @count_second(run.pulses) }
+}
+
+fn Ride.count_second(edit self, pulses: Size) {
+  require @seconds < usage.max_seconds
+
+  // Slow traffic is charged by time, other plausible speeds by distance, and the rest not at all.
+  spec is_slow = pulses * 3_600 < old @tariff.slow_kmh * old @calibration
+  spec is_fast = not is_slow and pulses * 3_600 <= 200 * old @calibration
+  claim @usage.slow_seconds == old @usage.slow_seconds + if is_slow { 1 } else { 0 }
+  claim @usage.pulses == old @usage.pulses + if is_fast { pulses } else { 0 }
+
+  // No second is charged for both time and distance.
+  claim @usage.slow_seconds == old @usage.slow_seconds or @usage.pulses == old @usage.pulses
+
+  if not wheel.is_plausible(pulses, @calibration) {
+    @implausible_seconds += 1
+  } else if wheel.is_slower_than(@tariff.slow_kmh, pulses, @calibration) {
+    @usage.add_slow_second()
+  } else {
+    @usage.add_fast_second(pulses)
+  }
+
+  @seconds += 1
+}
