@@ -7,6 +7,8 @@ pub const seconds_per_day = 86_400
 // Seconds since 1970 began, up to the end of the year 9999.
 pub type LocalTime = Int where 0 <= it <= 253_402_300_799
 
+pub type MinuteOfDay = Int where 0 <= it < 24 * 60
+
 // It's the same at every start, so that a ride costs the same whenever it's replayed.
 pub const initial_time: LocalTime = parse("2027-01-01T12:00:00") else panic("that's a time")
 
@@ -20,11 +22,20 @@ pub fn parse(text: Str) -> LocalTime? {
 
 pub fn format(at: LocalTime) -> Text {
   moment = Moment.from_seconds(at)
-  "{time.date(moment)}T{hours_and_minutes(at % seconds_per_day / 60)}:{(at % 60).zero_pad(2)}"
+  "{time.date(moment)}T{format_minute(minute_of_day(at))}:{(at % 60).zero_pad(2)}"
 }
 
-fn hours_and_minutes(minutes: Int) -> Text {
-  "{(minutes / 60).zero_pad(2)}:{(minutes % 60).zero_pad(2)}"
+pub fn minute_of_day(at: LocalTime) -> MinuteOfDay { at % seconds_per_day / 60 }
+
+// Reads a time such as 21:30.
+pub fn parse_minute(text: Str) -> MinuteOfDay? {
+  if text.count(":") != 1 { return none }
+  time_of_day = try time.TimeOfDay.parse(text)
+  time_of_day.hour * 60 + time_of_day.minute
+}
+
+pub fn format_minute(minute: MinuteOfDay) -> Text {
+  "{(minute / 60).zero_pad(2)}:{(minute % 60).zero_pad(2)}"
 }
 
 test "any time reads back as it was written" (at: LocalTime) { expect parse(format(at)) == at }

@@ -3,7 +3,7 @@ import ./clock
 import ./meter { Meter }
 import ./protocol { Command, Query }
 import ./refusal { Refusal }
-import ./tariff { Tariff }
+import ./tariff { Rates, Tariff }
 import ./wheel { Run }
 
 pub fn answer(meter: Meter, query: Query) -> Text {
@@ -50,6 +50,16 @@ fn fare_reply(meter: Meter) -> Text {
 
 // These can be sent back after TARIFF, to load the same tariff.
 fn tariff_fields(tariff: Tariff) -> Text {
-  "flag_fall={tariff.flag_fall} slow_kmh={tariff.slow_kmh}"
-    + " per_km={tariff.rates.per_km} per_minute={tariff.rates.per_minute}"
+  var fields = "flag_fall={tariff.flag_fall} slow_kmh={tariff.slow_kmh}"
+  fields.add(" {rate_fields(tariff.day_rates, prefix: "")}")
+  if tariff.night is some(night) {
+    fields.add(" night={clock.format_minute(night.from)}-{clock.format_minute(night.until)}")
+    fields.add(" {rate_fields(night.rates, prefix: "night_")}")
+  }
+
+  fields
+}
+
+fn rate_fields(rates: Rates, prefix: Str) -> Text {
+  "{prefix}per_km={rates.per_km} {prefix}per_minute={rates.per_minute}"
 }

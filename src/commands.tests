@@ -171,3 +171,43 @@ test "the settings are locked during a ride, and changing them later leaves its 
   expect meter.send("PULSES 60x60") == "OK implausible_seconds=0"
   expect meter.send("FARE") == final
 }
+
+// ## Nights
+
+const night_tariff: Text = "{day_tariff} night=22:00-06:00 night_per_km=50 night_per_minute=9"
+
+test "a night needs its hours and both of its rates" {
+  (good, bad) = each(
+    (" night=22:00-06:00", ""),
+    (" night_per_km=50", ""),
+    (" night_per_minute=9", ""),
+    ("-06:00", ""),
+    ("06:00", "22:00"),
+    ("06:00", "24:00"),
+    ("06:00", "06:00:30"),
+    ("06:00", "06:00-07:00"),
+  )
+  var meter = Meter()
+  expect meter.send(night_tariff.replace(good, bad)) == "ERR bad_argument"
+}
+
+test "the rates change on the second, at both ends of the night" {
+  var meter = meter_after([night_tariff, "CLOCK 2027-01-07T21:59", "HIRE", "PULSES 60x180"])
+  expect meter.fare() == 100 + 1 * 40 + 2 * 50
+
+  meter = meter_after([night_tariff, "CLOCK 2027-01-08T05:58", "HIRE", "PULSES 0x180"])
+  expect meter.fare() == 100 + 2 * 9 + 1 * 6
+}
+
+test "a night may cross midnight, begin or end at it, or be left out" {
+  for (tariff, night_hours) in [
+    (night_tariff, 8),
+    (night_tariff.replace("22:00", "00:00"), 6),
+    (night_tariff.replace("06:00", "00:00"), 2),
+    (night_tariff.replace("22:00", "01:00"), 5),
+    ("{day_tariff}", 0),
+  ] {
+    meter = meter_after([tariff, "HIRE", "PULSES 0x86400"])
+    expect meter.fare() == 100 + 60 * (night_hours * 9 + (24 - night_hours) * 6)
+  }
+}

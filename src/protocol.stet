@@ -1,7 +1,7 @@
 // Parses a line into a request. README.md lists the commands.
 import ./clock { LocalTime }
 import ./refusal { Refusal }
-import ./tariff { Fee, Price, Rate, Rates, Tariff }
+import ./tariff { Fee, Night, Price, Rate, Rates, Tariff }
 import ./wheel { Calibration, Run, RunLength, Speed }
 
 // This keeps one request from holding the meter for long.
@@ -78,14 +78,28 @@ fn parse_tariff(words: [Str]) -> Tariff {
   tariff = Tariff {
     flag_fall: parse_fee(fields.remove("flag_fall")),
     slow_kmh: Speed.of(parse_number(fields.remove("slow_kmh"))) else fail Refusal.bad_argument,
-    rates: Rates {
-      per_km: parse_rate(fields.remove("per_km")),
-      per_minute: parse_rate(fields.remove("per_minute")),
-    },
+    day_rates: parse_rates(edit fields, prefix: ""),
+    night: if fields.unread.has("night") { parse_night(edit fields) } else { none },
   }
 
   if not fields.unread.is_empty() { fail Refusal.bad_argument }
   tariff
+}
+
+fn parse_rates(edit fields: Fields, prefix: Str) -> Rates {
+  Rates {
+    per_km: parse_rate(fields.remove("{prefix}per_km")),
+    per_minute: parse_rate(fields.remove("{prefix}per_minute")),
+  }
+}
+
+fn parse_night(edit fields: Fields) -> Night {
+  hours = fields.remove("night")
+  [first, second] = hours.split('-').list()[..] else fail Refusal.bad_argument
+  from = clock.parse_minute(first) else fail Refusal.bad_argument
+  until = clock.parse_minute(second) else fail Refusal.bad_argument
+  if from == until { fail Refusal.bad_argument }
+  Night { from, until, rates: parse_rates(edit fields, prefix: "night_") }
 }
 
 type Fields { unread: Map<Text, Text> }

@@ -15,11 +15,12 @@ pub type Ride {
   pub readonly started: LocalTime,
   pub readonly status: Status = :hired,
   pub readonly seconds: Seconds = 0,
-  pub readonly usage: Usage = Usage(),
+  pub readonly day: Usage = Usage(),
+  pub readonly night: Usage = Usage(),
   pub readonly implausible_seconds: Seconds = 0,
 }
   // Each second is counted in exactly one way.
-  claim @seconds == @usage.seconds() + @implausible_seconds
+  claim @seconds == @day.seconds() + @night.seconds() + @implausible_seconds
 
 pub fn Ride.new(number: Int, tariff: Tariff, calibration: Calibration, started: LocalTime) -> Ride {
   claim result.fare() == tariff.flag_fall
@@ -32,8 +33,8 @@ pub fn Ride.is_open(self) -> Bool { @status is not :ended }
 // In whole rupees.
 pub fn Ride.fare(self) -> Int {
   @tariff.flag_fall
-    + @usage.distance_charge(@tariff.rates, @calibration)
-    + @usage.time_charge(@tariff.rates)
+    + @day.charge(@tariff.day_rates, @calibration)
+    + @night.charge(@tariff.night_rates(), @calibration)
 }
 
 pub fn Ride.end(edit self) {
@@ -43,29 +44,40 @@ pub fn Ride.end(edit self) {
 }
 
 pub fn Ride.count_pulses(edit self, run: Run) {
+  require LocalTime.of(@started + @seconds + run.seconds) is not none
+
   if @seconds + run.seconds > usage.max_seconds { fail Refusal.ride_too_long }
   for _ in 0..run.seconds { @count_second(run.pulses) }
 }
 
 fn Ride.count_second(edit self, pulses: Size) {
-  require @seconds < usage.max_seconds
+  require @seconds < usage.max_seconds and LocalTime.of(@started + @seconds) is not none
 
   // Slow traffic is charged by time, other plausible speeds by distance, and the rest not at all.
   spec is_slow = pulses * 3_600 < old @tariff.slow_kmh * old @calibration
   spec is_fast = not is_slow and pulses * 3_600 <= 200 * old @calibration
-  claim @usage.slow_seconds == old @usage.slow_seconds + if is_slow { 1 } else { 0 }
-  claim @usage.pulses == old @usage.pulses + if is_fast { pulses } else { 0 }
+  claim @charged_seconds() == old @charged_seconds() + if is_slow { 1 } else { 0 }
+  claim @charged_pulses() == old @charged_pulses() + if is_fast { pulses } else { 0 }
 
   // No second is charged for both time and distance.
-  claim @usage.slow_seconds == old @usage.slow_seconds or @usage.pulses == old @usage.pulses
+  claim @charged_seconds() == old @charged_seconds() or @charged_pulses() == old @charged_pulses()
 
+  // Nothing is charged at the night rates by day, or at the day rates by night.
+  spec is_night = (old @tariff).is_night(old @started + old @seconds)
+  claim if is_night { @day == old @day } else { @night == old @night }
+
+  edit period = if @tariff.is_night(@started + @seconds) { @night } else { @day }
   if not wheel.is_plausible(pulses, @calibration) {
     @implausible_seconds += 1
   } else if wheel.is_slower_than(@tariff.slow_kmh, pulses, @calibration) {
-    @usage.add_slow_second()
+    period.add_slow_second()
   } else {
-    @usage.add_fast_second(pulses)
+    period.add_fast_second(pulses)
   }
 
   @seconds += 1
 }
+
+spec fn Ride.charged_seconds(self) -> Int { @day.slow_seconds + @night.slow_seconds }
+
+spec fn Ride.charged_pulses(self) -> Int { @day.pulses + @night.pulses }

@@ -1,4 +1,4 @@
-// The time and distance that a passenger pays for, and what they cost.
+// The time and distance that a passenger pays for at one set of rates, and what they cost.
 import ./clock
 import ./tariff { Rates }
 import ./wheel { Calibration, max_pulses_per_second }
@@ -34,7 +34,11 @@ pub fn Usage.add_fast_second(edit self, pulses: Size) {
 // Rounded down.
 pub fn Usage.meters(self, calibration: Calibration) -> Int { @pulses * 1_000 / calibration }
 
-// In whole rupees.
+// In whole rupees, as are its two parts.
+pub fn Usage.charge(self, rates: Rates, calibration: Calibration) -> Int {
+  @distance_charge(rates, calibration) + @time_charge(rates)
+}
+
 pub fn Usage.distance_charge(self, rates: Rates, calibration: Calibration) -> Int {
   // It's never more than the exact price, and less than a rupee below it.
   spec exact = @pulses * rates.per_km.units
@@ -43,7 +47,6 @@ pub fn Usage.distance_charge(self, rates: Rates, calibration: Calibration) -> In
   @pulses * rates.per_km.units / (calibration * tariff.paisa_per_rupee)
 }
 
-// In whole rupees.
 pub fn Usage.time_charge(self, rates: Rates) -> Int {
   // It's never more than the exact price, and less than a rupee below it.
   spec exact = @slow_seconds * rates.per_minute.units
