@@ -23,8 +23,10 @@ pub fn run(edit meter: Meter, command: Command) -> Text {
     :set_clock(now) => meter.set_clock(now)
     :pulses(runs) => return count_pulses(edit meter, runs)
     :hire => return "OK ride={meter.hire()}"
+    :pause => meter.set_ride_status(:paused)
+    :resume => meter.set_ride_status(:hired)
     :end => {
-      meter.end_ride()
+      meter.set_ride_status(:ended)
       return fare_reply(meter)
     }
   }

@@ -172,6 +172,32 @@ test "the settings are locked during a ride, and changing them later leaves its 
   expect meter.send("FARE") == final
 }
 
+// ## Pauses
+
+test "a pause is free, whether the taxi stands or moves" {
+  expect fare_after(["PULSES 0x60", "PAUSE", "PULSES 0x600 60x600", "RESUME", "PULSES 60x60"])
+    == 100 + 6 + 40
+}
+
+test "a paused ride is still open, and can be ended" {
+  var meter = meter_after([day_tariff, "HIRE", "PAUSE", "PULSES 0x5 900"])
+  expect meter.send("FARE") == "OK status=paused ride=1 fare=100 seconds=6 implausible_seconds=1"
+  for line in [day_tariff, "CALIBRATION 1800", "CLOCK 2027-01-07T23:00", "HIRE"] {
+    expect meter.send(line) == "ERR ride_open"
+  }
+
+  expect meter.send("END") == "OK status=ended ride=1 fare=100 seconds=6 implausible_seconds=1"
+}
+
+test "PAUSE and RESUME can be repeated, but need an open ride" {
+  expect fare_after(["RESUME", "PAUSE", "PAUSE", "PULSES 0x60", "RESUME", "PULSES 0x60"]) == 106
+
+  line = each("PAUSE", "RESUME")
+  var vacant = Meter(), ended = meter_after([day_tariff, "HIRE", "END"])
+  expect vacant.send(line) == "ERR no_ride"
+  expect ended.send(line) == "ERR no_ride"
+}
+
 // ## Nights
 
 const night_tariff: Text = "{day_tariff} night=22:00-06:00 night_per_km=50 night_per_minute=9"

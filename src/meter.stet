@@ -1,7 +1,7 @@
 // The meter, and what may be done to it when.
 import ./clock { LocalTime }
 import ./refusal { Refusal }
-import ./ride { Ride }
+import ./ride { Ride, Status }
 import ./tariff { Tariff }
 import ./wheel { Calibration, Run }
 
@@ -67,12 +67,13 @@ pub fn Meter.hire(edit self) -> Int {
   number
 }
 
-pub fn Meter.end_ride(edit self) {
-  claim succeeds == old @has_open_ride() and not @has_open_ride()
+// Pauses, resumes or ends the open ride.
+pub fn Meter.set_ride_status(edit self, status: Status) {
+  claim succeeds == old @has_open_ride()
+  claim if succeeds { @ride?.status == status }
 
   edit latest = @ride else fail Refusal.no_ride
-  if not latest.is_open() { fail Refusal.no_ride }
-  latest.end()
+  latest.set_status(status)
 }
 
 // Lets a run's seconds pass. Nothing else makes time pass for the meter.

@@ -18,6 +18,8 @@ pub type Command =
   | set_clock(LocalTime)
   | pulses(List<Run>)
   | hire
+  | pause
+  | resume
   | end
 
 pub fn parse(line: [u8]) -> Request {
@@ -33,6 +35,8 @@ pub fn parse(line: [u8]) -> Request {
     ["CLOCK", now] => :command(:set_clock(clock.parse(now) else fail Refusal.bad_argument))
     ["PULSES", _, ..] => :command(:pulses(parse_runs(words[1..])))
     ["HIRE"] => :command(:hire)
+    ["PAUSE"] => :command(:pause)
+    ["RESUME"] => :command(:resume)
     ["END"] => :command(:end)
     ["FARE"] => :query(:fare)
     [word, ..] if is_command(word) => fail Refusal.bad_argument
@@ -41,7 +45,8 @@ pub fn parse(line: [u8]) -> Request {
 }
 
 fn is_command(word: Str) -> Bool {
-  word is "TARIFF" | "CALIBRATION" | "CLOCK" | "PULSES" | "HIRE" | "END" | "FARE"
+  word is "TARIFF" | "CALIBRATION" | "CLOCK" | "PULSES" | "HIRE" | "PAUSE" | "RESUME" | "END"
+    | "FARE"
 }
 
 fn parse_number(word: Str) -> Int { word.parse_digits(10) else fail Refusal.bad_argument }

@@ -6,7 +6,7 @@ import ./tariff { Tariff }
 import ./usage { Seconds, Usage }
 import ./wheel { Calibration, Run }
 
-pub type Status = hired | ended
+pub type Status = hired | paused | ended
 
 pub type Ride {
   pub readonly number: Int,
@@ -17,10 +17,11 @@ pub type Ride {
   pub readonly seconds: Seconds = 0,
   pub readonly day: Usage = Usage(),
   pub readonly night: Usage = Usage(),
+  pub readonly paused_seconds: Seconds = 0,
   pub readonly implausible_seconds: Seconds = 0,
 }
   // Each second is counted in exactly one way.
-  claim @seconds == @day.seconds() + @night.seconds() + @implausible_seconds
+  claim @seconds == @day.seconds() + @night.seconds() + @paused_seconds + @implausible_seconds
 
 pub fn Ride.new(number: Int, tariff: Tariff, calibration: Calibration, started: LocalTime) -> Ride {
   claim result.fare() == tariff.flag_fall
@@ -37,10 +38,17 @@ pub fn Ride.fare(self) -> Int {
     + @night.charge(@tariff.night_rates(), @calibration)
 }
 
-pub fn Ride.end(edit self) {
-  claim not @is_open() and @fare() == old @fare()
+fn Ride.check_open(self) {
+  if not @is_open() { fail Refusal.no_ride }
+}
 
-  @status = :ended
+// Asking for the status that an open ride already has changes nothing.
+pub fn Ride.set_status(edit self, status: Status) {
+  claim if old @is_open() { succeeds and @status == status } else { fails and not @is_open() }
+  claim @fare() == old @fare()
+
+  @check_open()
+  @status = status
 }
 
 pub fn Ride.count_pulses(edit self, run: Run) {
@@ -53,11 +61,13 @@ pub fn Ride.count_pulses(edit self, run: Run) {
 fn Ride.count_second(edit self, pulses: Size) {
   require @seconds < usage.max_seconds and LocalTime.of(@started + @seconds) is not none
 
-  // Slow traffic is charged by time, other plausible speeds by distance, and the rest not at all.
+  // Unless the second is paused or implausible, it's charged by time if it's slow, and else by
+  // distance.
+  spec is_charged = old @status is not :paused and pulses * 3_600 <= 200 * old @calibration
   spec is_slow = pulses * 3_600 < old @tariff.slow_kmh * old @calibration
-  spec is_fast = not is_slow and pulses * 3_600 <= 200 * old @calibration
-  claim @charged_seconds() == old @charged_seconds() + if is_slow { 1 } else { 0 }
-  claim @charged_pulses() == old @charged_pulses() + if is_fast { pulses } else { 0 }
+  claim @charged_seconds() == old @charged_seconds() + if is_charged and is_slow { 1 } else { 0 }
+  claim @charged_pulses()
+    == old @charged_pulses() + if is_charged and not is_slow { pulses } else { 0 }
 
   // No second is charged for both time and distance.
   claim @charged_seconds() == old @charged_seconds() or @charged_pulses() == old @charged_pulses()
@@ -69,6 +79,8 @@ fn Ride.count_second(edit self, pulses: Size) {
   edit period = if @tariff.is_night(@started + @seconds) { @night } else { @day }
   if not wheel.is_plausible(pulses, @calibration) {
     @implausible_seconds += 1
+  } else if @status is :paused {
+    @paused_seconds += 1
   } else if wheel.is_slower_than(@tariff.slow_kmh, pulses, @calibration) {
     period.add_slow_second()
   } else {
