@@ -25,6 +25,7 @@ pub fn run(edit meter: Meter, command: Command) -> Text {
     :hire => return "OK ride={meter.hire()}"
     :pause => meter.set_ride_status(:paused)
     :resume => meter.set_ride_status(:hired)
+    :add_extra(extra) => meter.add_extra(extra)
     :end => {
       meter.set_ride_status(:ended)
       return fare_reply(meter)

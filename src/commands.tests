@@ -198,6 +198,34 @@ test "PAUSE and RESUME can be repeated, but need an open ride" {
   expect ended.send(line) == "ERR no_ride"
 }
 
+// ## Extras
+
+test "an extra is added to an open ride, even a paused one, and to no other" {
+  var meter = meter_after([day_tariff])
+  expect meter.send("EXTRA toll 60") == "ERR no_ride"
+  for line in ["HIRE", "EXTRA toll 60", "PAUSE", "EXTRA toll 60", "END"] {
+    expect meter.send(line).starts_with("OK")
+  }
+
+  expect meter.send("EXTRA toll 60") == "ERR no_ride"
+  expect meter.fare() == 220
+  expect meter.send("HIRE") == "OK ride=2"
+  expect meter.fare() == 100
+}
+
+test "a bad extra is refused" {
+  var meter = meter_after([day_tariff, "HIRE"])
+  extra = each("toll", "toll -5", "toll 5.50", "toll 100001", "a=b 5", "{"a".repeat(65)} 5")
+  expect meter.send("EXTRA {extra}") == "ERR bad_argument"
+}
+
+test "a ride has at most 100 extras" {
+  var meter = meter_after([day_tariff, "HIRE"])
+  for _ in 0..100 { expect meter.send("EXTRA bag 1") == "OK" }
+  expect meter.send("EXTRA bag 1") == "ERR too_many_extras"
+  expect meter.fare() == 200
+}
+
 // ## Nights
 
 const night_tariff: Text = "{day_tariff} night=22:00-06:00 night_per_km=50 night_per_minute=9"

@@ -1,7 +1,7 @@
 // The meter, and what may be done to it when.
 import ./clock { LocalTime }
 import ./refusal { Refusal }
-import ./ride { Ride, Status }
+import ./ride { Extra, Ride, Status }
 import ./tariff { Tariff }
 import ./wheel { Calibration, Run }
 
@@ -74,6 +74,11 @@ pub fn Meter.set_ride_status(edit self, status: Status) {
 
   edit latest = @ride else fail Refusal.no_ride
   latest.set_status(status)
+}
+
+pub fn Meter.add_extra(edit self, extra: Extra) {
+  edit latest = @ride else fail Refusal.no_ride
+  latest.add_extra(extra)
 }
 
 // Lets a run's seconds pass. Nothing else makes time pass for the meter.

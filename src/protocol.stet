@@ -1,6 +1,7 @@
 // Parses a line into a request. README.md lists the commands.
 import ./clock { LocalTime }
 import ./refusal { Refusal }
+import ./ride { Extra, ExtraName }
 import ./tariff { Fee, Night, Price, Rate, Rates, Tariff }
 import ./wheel { Calibration, Run, RunLength, Speed }
 
@@ -20,6 +21,7 @@ pub type Command =
   | hire
   | pause
   | resume
+  | add_extra(Extra)
   | end
 
 pub fn parse(line: [u8]) -> Request {
@@ -37,6 +39,7 @@ pub fn parse(line: [u8]) -> Request {
     ["HIRE"] => :command(:hire)
     ["PAUSE"] => :command(:pause)
     ["RESUME"] => :command(:resume)
+    ["EXTRA", name, rupees] => :command(:add_extra(parse_extra(name, rupees)))
     ["END"] => :command(:end)
     ["FARE"] => :query(:fare)
     [word, ..] if is_command(word) => fail Refusal.bad_argument
@@ -45,8 +48,8 @@ pub fn parse(line: [u8]) -> Request {
 }
 
 fn is_command(word: Str) -> Bool {
-  word is "TARIFF" | "CALIBRATION" | "CLOCK" | "PULSES" | "HIRE" | "PAUSE" | "RESUME" | "END"
-    | "FARE"
+  word is "TARIFF" | "CALIBRATION" | "CLOCK" | "PULSES" | "HIRE" | "PAUSE" | "RESUME" | "EXTRA"
+    | "END" | "FARE"
 }
 
 fn parse_number(word: Str) -> Int { word.parse_digits(10) else fail Refusal.bad_argument }
@@ -56,6 +59,10 @@ fn parse_fee(word: Str) -> Fee { Fee.of(parse_number(word)) else fail Refusal.ba
 fn parse_rate(word: Str) -> Rate {
   price = Price.read(word) else fail Refusal.bad_argument
   Rate.of(price) else fail Refusal.bad_argument
+}
+
+fn parse_extra(name: Str, rupees: Str) -> Extra {
+  Extra { name: ExtraName.of(name) else fail Refusal.bad_argument, rupees: parse_fee(rupees) }
 }
 
 // ## Pulses

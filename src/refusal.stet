@@ -6,6 +6,7 @@ pub type Refusal =
   | no_ride
   | ride_open      // That has to wait until the ride has ended.
   | ride_too_long  // The pulses would take the ride past 30 days.
-  | clock_at_end   // The pulses would take the clock past the year 9999.
+  | too_many_extras
+  | clock_at_end  // The pulses would take the clock past the year 9999.
 
 pub fn Refusal.reply(self) -> Text { "ERR {@name}" }

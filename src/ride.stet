@@ -2,11 +2,20 @@
 // seconds, and never a rounded amount, so asking for the fare can't affect it.
 import ./clock { LocalTime }
 import ./refusal { Refusal }
-import ./tariff { Tariff }
+import ./tariff { Fee, Tariff }
 import ./usage { Seconds, Usage }
 import ./wheel { Calibration, Run }
 
 pub type Status = hired | paused | ended
+
+const max_extras = 100
+
+// A toll, say, or a charge for luggage.
+pub data Extra { name: ExtraName, rupees: Fee }
+
+pub type ExtraName = Text where 1 <= it.size <= 64 and it.bytes.all(c => is_name_byte(c))
+
+fn is_name_byte(c: u8) -> Bool { c is 'a'..='z' | 'A'..='Z' | '0'..='9' | '-' | '_' }
 
 pub type Ride {
   pub readonly number: Int,
@@ -19,7 +28,8 @@ pub type Ride {
   pub readonly night: Usage = Usage(),
   pub readonly paused_seconds: Seconds = 0,
   pub readonly implausible_seconds: Seconds = 0,
-}
+  pub readonly extras: List<Extra> = [],
+} where extras.size <= max_extras
   // Each second is counted in exactly one way.
   claim @seconds == @day.seconds() + @night.seconds() + @paused_seconds + @implausible_seconds
 
@@ -36,6 +46,7 @@ pub fn Ride.fare(self) -> Int {
   @tariff.flag_fall
     + @day.charge(@tariff.day_rates, @calibration)
     + @night.charge(@tariff.night_rates(), @calibration)
+    + @extras.sum(extra => extra.rupees)
 }
 
 fn Ride.check_open(self) {
@@ -49,6 +60,16 @@ pub fn Ride.set_status(edit self, status: Status) {
 
   @check_open()
   @status = status
+}
+
+pub fn Ride.add_extra(edit self, extra: Extra) {
+  claim succeeds == (old @is_open() and old @extras.size < 100)
+  claim @extras == if succeeds { old @extras + [extra] } else { old @extras }
+  claim @fare() == old @fare() + if succeeds { extra.rupees } else { 0 }
+
+  @check_open()
+  if @extras.size >= max_extras { fail Refusal.too_many_extras }
+  @extras.push(extra)
 }
 
 pub fn Ride.count_pulses(edit self, run: Run) {
