@@ -2,7 +2,9 @@
 import ./clock
 import ./meter { Meter }
 import ./protocol { Command, Query }
+import ./receipt { Service }
 import ./refusal { Refusal }
+import ./ride { Ride }
 import ./tariff { Rates, Tariff }
 import ./wheel { Run }
 
@@ -12,6 +14,7 @@ pub fn answer(meter: Meter, query: Query) -> Text {
     :calibration => "OK {meter.calibration}"
     :clock => "OK {clock.format(meter.now)}"
     :fare => fare_reply(meter)
+    :receipt => receipt_reply(meter.ride else fail Refusal.no_ride)
   }
 }
 
@@ -46,9 +49,35 @@ fn count_pulses(edit meter: Meter, runs: [Run]) -> Text {
 }
 
 fn fare_reply(meter: Meter) -> Text {
-  ride = meter.ride else return "OK status=vacant"
-  "OK status={ride.status.name} ride={ride.number} fare={ride.fare()} seconds={ride.seconds}"
+  if meter.ride is some(latest) { "OK {ride_fields(latest)}" } else { "OK status=vacant" }
+}
+
+fn ride_fields(ride: Ride) -> Text {
+  "status={ride.status.name} ride={ride.number} fare={ride.fare()} seconds={ride.seconds}"
     + " implausible_seconds={ride.implausible_seconds}"
+}
+
+// The first line says how many more there are.
+fn receipt_reply(ride: Ride) -> Text {
+  items = receipt.items(ride)
+  var reply = "OK items={items.size} {ride_fields(ride)} paused_seconds={ride.paused_seconds}"
+  reply.add(" started={clock.format(ride.started)}")
+  for item in items {
+    reply.add("\n{service_fields(item.service)} rupees={item.rupees}")
+  }
+
+  reply
+}
+
+fn service_fields(service: Service) -> Text {
+  match service {
+    :flag_fall => "item=flag_fall"
+    :distance(period, meters, per_km) =>
+      "item={period.name}_distance meters={meters} per_km={per_km}"
+    :time(period, seconds, per_minute) =>
+      "item={period.name}_time seconds={seconds} per_minute={per_minute}"
+    :extra(name) => "item=extra name={name}"
+  }
 }
 
 // These can be sent back after TARIFF, to load the same tariff.

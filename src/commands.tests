@@ -265,3 +265,50 @@ test "a night may cross midnight, begin or end at it, or be left out" {
     expect meter.fare() == 100 + 60 * (night_hours * 9 + (24 - night_hours) * 6)
   }
 }
+
+// ## Receipts
+
+test "a receipt has each kind of item, and later changes leave it alone" {
+  var meter = meter_after([
+    night_tariff,
+    "CLOCK 2027-01-07T21:55",
+    "HIRE",
+    "PULSES 37x205 2x115 51x400 500x3",
+    "EXTRA toll 60",
+    "PAUSE",
+    "PULSES 0x90",
+    "RESUME",
+    "PULSES 0x25",
+    "EXTRA luggage 25",
+    "END",
+  ])
+  expected = """
+    OK items=7 status=ended ride=1 fare=567 seconds=838 implausible_seconds=3 paused_seconds=90 started=2027-01-07T21:55:00
+    item=flag_fall rupees=100
+    item=day_distance meters=2106 per_km=40.00 rupees=84
+    item=day_time seconds=95 per_minute=6.00 rupees=9
+    item=night_distance meters=5666 per_km=50.00 rupees=283
+    item=night_time seconds=45 per_minute=9.00 rupees=6
+    item=extra name=toll rupees=60
+    item=extra name=luggage rupees=25
+    """
+  expect meter.send("RECEIPT") == expected
+
+  for line in [day_tariff, "CALIBRATION 1000", "CLOCK 2027-01-08T12:00", "PULSES 20x60"] {
+    expect meter.send(line).starts_with("OK")
+  }
+
+  expect meter.send("RECEIPT") == expected
+}
+
+test "an open ride's receipt shows what has been used so far" {
+  var meter = meter_after([night_tariff])
+  expect meter.send("RECEIPT") == "ERR no_ride"
+  expect meter.send("HIRE") == "OK ride=1"
+  expect meter.send("PULSES 0") == "OK implausible_seconds=0"
+  expect meter.send("RECEIPT") == """
+    OK items=2 status=hired ride=1 fare=100 seconds=1 implausible_seconds=0 paused_seconds=0 started=2027-01-01T12:00:00
+    item=flag_fall rupees=100
+    item=day_time seconds=1 per_minute=6.00 rupees=0
+    """
+}

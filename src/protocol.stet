@@ -11,7 +11,7 @@ const max_seconds_per_request = clock.seconds_per_day
 // A query only reads the meter, and a command may change it.
 pub type Request = query(Query) | command(Command)
 
-pub type Query = tariff | calibration | clock | fare
+pub type Query = tariff | calibration | clock | fare | receipt
 
 pub type Command =
   | load_tariff(Tariff)
@@ -42,6 +42,7 @@ pub fn parse(line: [u8]) -> Request {
     ["EXTRA", name, rupees] => :command(:add_extra(parse_extra(name, rupees)))
     ["END"] => :command(:end)
     ["FARE"] => :query(:fare)
+    ["RECEIPT"] => :query(:receipt)
     [word, ..] if is_command(word) => fail Refusal.bad_argument
     else => fail Refusal.unknown_command
   }
@@ -49,7 +50,7 @@ pub fn parse(line: [u8]) -> Request {
 
 fn is_command(word: Str) -> Bool {
   word is "TARIFF" | "CALIBRATION" | "CLOCK" | "PULSES" | "HIRE" | "PAUSE" | "RESUME" | "EXTRA"
-    | "END" | "FARE"
+    | "END" | "FARE" | "RECEIPT"
 }
 
 fn parse_number(word: Str) -> Int { word.parse_digits(10) else fail Refusal.bad_argument }
