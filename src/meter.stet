@@ -21,6 +21,21 @@ pub type Meter {
   claim every method {
     if old @has_open_ride() { @tariff == old @tariff and @calibration == old @calibration }
   }
+  // An open ride is never replaced, and its fare never goes down.
+  claim every method {
+    if old @ride is some(before) and before.is_open() {
+      @ride is some(after)
+        and after.number == before.number
+        and after.started == before.started
+        and after.fare() >= before.fare()
+    }
+  }
+  // An ended ride stays exactly as it is, until the next one takes its place.
+  claim every method {
+    if old @ride is some(before) and not before.is_open() {
+      @ride is some(after) and (after == before or after.number == before.number + 1)
+    }
+  }
 
 pub fn Meter.new() -> Meter { Meter {} }
 
@@ -84,6 +99,9 @@ pub fn Meter.add_extra(edit self, extra: Extra) {
 // Lets a run's seconds pass. Nothing else makes time pass for the meter.
 pub fn Meter.count_pulses(edit self, run: Run) {
   claim if succeeds { @now == old @now + run.seconds }
+  claim if old @ride is some(before) and before.is_open() and succeeds {
+    @ride is some(after) and ride.is_metered(before, run, after)
+  }
 
   later = LocalTime.of(@now + run.seconds) else fail Refusal.clock_at_end
   if edit @ride is some(latest) and latest.is_open() { latest.count_pulses(run) }

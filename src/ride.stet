@@ -74,6 +74,17 @@ pub fn Ride.add_extra(edit self, extra: Extra) {
 
 pub fn Ride.count_pulses(edit self, run: Run) {
   require LocalTime.of(@started + @seconds + run.seconds) is not none
+  claim succeeds == (old @seconds + run.seconds <= 30 * 86_400)
+  claim if succeeds { is_metered(old self, run, self) } else { self == old self }
+  claim @fare() >= old @fare()
+
+  // No second is charged for both time and distance.
+  claim @charged_seconds() == old @charged_seconds() or @charged_pulses() == old @charged_pulses()
+
+  // A pause is free, and so are pulses that no taxi could give.
+  claim if old @status is :paused or run.pulses * 3_600 > 200 * old @calibration {
+    @fare() == old @fare()
+  }
 
   if @seconds + run.seconds > usage.max_seconds { fail Refusal.ride_too_long }
   for _ in 0..run.seconds { @count_second(run.pulses) }
@@ -81,17 +92,6 @@ pub fn Ride.count_pulses(edit self, run: Run) {
 
 fn Ride.count_second(edit self, pulses: Size) {
   require @seconds < usage.max_seconds and LocalTime.of(@started + @seconds) is not none
-
-  // Unless the second is paused or implausible, it's charged by time if it's slow, and else by
-  // distance.
-  spec is_charged = old @status is not :paused and pulses * 3_600 <= 200 * old @calibration
-  spec is_slow = pulses * 3_600 < old @tariff.slow_kmh * old @calibration
-  claim @charged_seconds() == old @charged_seconds() + if is_charged and is_slow { 1 } else { 0 }
-  claim @charged_pulses()
-    == old @charged_pulses() + if is_charged and not is_slow { pulses } else { 0 }
-
-  // No second is charged for both time and distance.
-  claim @charged_seconds() == old @charged_seconds() or @charged_pulses() == old @charged_pulses()
 
   // Nothing is charged at the night rates by day, or at the day rates by night.
   spec is_night = (old @tariff).is_night(old @started + old @seconds)
@@ -109,6 +109,16 @@ fn Ride.count_second(edit self, pulses: Size) {
   }
 
   @seconds += 1
+}
+
+// Unless a run is paused or implausible, it's charged by time if it's slow, and else by distance.
+pub spec fn is_metered(before: Ride, run: Run, after: Ride) -> Bool {
+  is_charged = before.status is not :paused and run.pulses * 3_600 <= 200 * before.calibration
+  is_slow = run.pulses * 3_600 < before.tariff.slow_kmh * before.calibration
+  seconds = if is_charged and is_slow { run.seconds } else { 0 }
+  pulses = if is_charged and not is_slow { run.pulses * run.seconds } else { 0 }
+  after.charged_seconds() == before.charged_seconds() + seconds
+    and after.charged_pulses() == before.charged_pulses() + pulses
 }
 
 spec fn Ride.charged_seconds(self) -> Int { @day.slow_seconds + @night.slow_seconds }
