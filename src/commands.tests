@@ -312,3 +312,22 @@ test "an open ride's receipt shows what has been used so far" {
     item=day_time seconds=1 per_minute=6.00 rupees=0
     """
 }
+
+// ## Limits
+
+test "the dearest ride that the limits allow is charged exactly, and can still be ended" {
+  set_time_limit(120s)
+  var meter = meter_after([
+    "TARIFF flag_fall=100000 slow_kmh=1 per_km=100000 per_minute=100000",
+    "CALIBRATION 1000000",
+    "HIRE",
+  ])
+  for _ in 0..30 {
+    expect meter.send("PULSES 55555x86400") == "OK implausible_seconds=0"
+  }
+
+  for _ in 0..100 { expect meter.send("EXTRA toll 100000") == "OK" }
+  expect meter.send("PULSES 0") == "ERR ride_too_long"
+  expect meter.send("END")
+    == "OK status=ended ride=1 fare=14409956000 seconds=2592000 implausible_seconds=0"
+}

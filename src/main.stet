@@ -1,6 +1,8 @@
 // taxi-meter --listen HOST:PORT
 //
 // Plays one taxi meter, which all connections share. README.md has the protocol.
+must only panic explicitly
+
 import cli
 import net
 import shared_state

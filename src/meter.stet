@@ -77,7 +77,7 @@ pub fn Meter.hire(edit self) -> Int {
 
   @check_no_open_ride()
   tariff = @tariff else fail Refusal.no_tariff
-  number = (@ride?.number else 0) + 1
+  number = Size.of((@ride?.number else 0) + 1) else panic("no server lasts for 2^56 rides")
   @ride = Ride(number, tariff, @calibration, @now)
   number
 }

@@ -69,8 +69,14 @@ fn parse_extra(name: Str, rupees: Str) -> Extra {
 // ## Pulses
 
 fn parse_runs(words: [Str]) -> List<Run> {
-  runs = words.map(word => parse_run(word))
-  if runs.sum(run => run.seconds) > max_seconds_per_request { fail Refusal.bad_argument }
+  var runs = List<Run>(), seconds = 0
+  for word in words {
+    run = parse_run(word)
+    seconds += run.seconds
+    if seconds > max_seconds_per_request { fail Refusal.bad_argument }
+    runs.push(run)
+  }
+
   runs
 }
 

@@ -18,7 +18,7 @@ pub type ExtraName = Text where 1 <= it.size <= 64 and it.bytes.all(c => is_name
 fn is_name_byte(c: u8) -> Bool { c is 'a'..='z' | 'A'..='Z' | '0'..='9' | '-' | '_' }
 
 pub type Ride {
-  pub readonly number: Int,
+  pub readonly number: Size,
   pub readonly tariff: Tariff,
   pub readonly calibration: Calibration,
   pub readonly started: LocalTime,
@@ -33,7 +33,12 @@ pub type Ride {
   // Each second is counted in exactly one way.
   claim @seconds == @day.seconds() + @night.seconds() + @paused_seconds + @implausible_seconds
 
-pub fn Ride.new(number: Int, tariff: Tariff, calibration: Calibration, started: LocalTime) -> Ride {
+pub fn Ride.new(
+  number: Size,
+  tariff: Tariff,
+  calibration: Calibration,
+  started: LocalTime,
+) -> Ride {
   claim result.fare() == tariff.flag_fall
 
   Ride { number, tariff, calibration, started }
