@@ -1,3 +1,5 @@
+import ./model { Model, Prices, Step }
+
 // Handles a line as talk.stet does, but with no connection.
 fn Meter.send(edit self, line: Str) -> Text {
   var draft = copy self
@@ -330,4 +332,49 @@ test "the dearest ride that the limits allow is charged exactly, and can still b
   expect meter.send("PULSES 0") == "ERR ride_too_long"
   expect meter.send("END")
     == "OK status=ended ride=1 fare=14409956000 seconds=2592000 implausible_seconds=0"
+}
+
+// ## Generated rides
+
+// Returns the number in each NAME=NUMBER of a reply that has this name.
+fn numbers(reply: Str, name: Str) -> List<Int> {
+  reply.words().filter_map(word => (try word.strip_prefix("{name}=")).to_int())
+}
+
+fn ride_near_midnight(prices: Prices, steps: [Step]) -> List<Step> {
+  start: List<Step> = [:load(prices), :set_clock(90), :hire]
+  start + steps
+}
+
+test "what the meter accepts and prints agrees with a plain model" (
+  prices: Prices,
+  steps: List<Step>,
+) {
+  var meter = Meter(), plain = Model()
+  for step in ride_near_midnight(prices, steps) {
+    expect meter.send(step.request()).starts_with("OK") == plain.apply(step)
+    printed = meter.send("RECEIPT")
+    expect numbers(printed, "rupees") == plain.bill()
+    expect numbers(printed, "fare").sum() == plain.bill().sum()
+    expect numbers(meter.send("FARE"), "fare") == numbers(printed, "fare")
+  }
+}
+
+test "polling every second gives the same receipt as never polling" (
+  prices: Prices,
+  steps: List<Step>,
+) {
+  var quiet = Meter(), polled = Meter()
+  for step in ride_near_midnight(prices, steps) {
+    _ = quiet.send(step.request())
+    if step is :pulses(count, seconds) {
+      for _ in 0..seconds {
+        for line in ["PULSES {count}", "FARE", "RECEIPT"] { _ = polled.send(line) }
+      }
+    } else {
+      _ = polled.send(step.request())
+    }
+  }
+
+  expect polled.send("RECEIPT") == quiet.send("RECEIPT")
 }
