@@ -1,5 +1,6 @@
 // These tests run the real main on a simulated network and clock.
-import server/scenarios { checkpoint, send_sigterm, write_bytes }
+import tasks
+import server/scenarios { checkpoint, close, send_sigterm, write_bytes }
 
 with scenarios
 
@@ -53,5 +54,62 @@ test "a shutdown doesn't wait for an idle client" {
     expect since.exit_codes() == [0]
     elapsed_ms = checkpoint().at - since.at
     expect elapsed_ms < 1000
+  })
+}
+
+// ## Several clients
+
+const tariff: Str = "TARIFF flag_fall=100 slow_kmh=10 per_km=40 per_minute=6"
+
+test "a ride outlives the app's connection, and half a line isn't run" {
+  with_server(() => {
+    expect send("app", "{tariff}\nHIRE") == "OK\nOK ride=1"
+    _ = write_bytes("app", "EXTRA toll 6", 1s)
+    close("app")
+    expect send("wheel", "PULSES 60x60") == "OK implausible_seconds=0"
+    expect send("app", "END") == "OK status=ended ride=1 fare=140 seconds=60 implausible_seconds=0"
+  })
+}
+
+// With `only: []` there are no faults, and just the order of the server's tasks changes.
+test "of several clients that hire at once, only one gets a ride" {
+  with_server(() => {
+    expect send("owner", tariff) == "OK"
+    replies = simulate(only: [], () => tasks.map_index(3, i => send("app-{i}", "HIRE")))
+    expect replies.sorted() == ["ERR ride_open", "ERR ride_open", "OK ride=1"]
+  })
+}
+
+test "a calibration that races with HIRE applies to the whole ride, or is refused" {
+  with_server(() => {
+    expect send("owner", tariff) == "OK"
+    (calibrated, _) = simulate(
+      only: [],
+      () => tasks.all(
+        () => send("owner", "CALIBRATION 1800"),
+        () => send("app", "HIRE\nPULSES 60x60"),
+      ),
+    )
+    expect calibrated == "OK" or calibrated == "ERR ride_open"
+    fare = if calibrated == "OK" { 180 } else { 140 }
+    expect send("app", "FARE").contains(" fare={fare} ")
+  })
+}
+
+test "a line of pulses that races with a poll and with END is counted whole, or not at all" {
+  with_server(() => {
+    expect send("app", "{tariff}\nHIRE") == "OK\nOK ride=1"
+    replies = simulate(
+      only: [],
+      () => tasks.map(
+        ["FARE", "PULSES 60x60 0x60", "END"],
+        request => send(request.cut(' ').0, request),
+      ),
+    )
+    for reply in [replies[0], replies[2]] {
+      expect reply.contains(" fare=100 seconds=0 ") or reply.contains(" fare=146 seconds=120 ")
+    }
+
+    expect send("app", "FARE") == replies[2]
   })
 }

@@ -24,9 +24,48 @@ class Client:
         assert reply == expected, f"{line[:60]}: got {reply!r}, expected {expected!r}"
 
 
-def shared_calibration():
-    Client().expect("CALIBRATION 4000")
-    Client().expect("CALIBRATION", "OK 4000")
+def many_clients():
+    """A hundred clients each stream a minute at 60 km/h, and poll after every second."""
+    app = Client()
+    app.expect("TARIFF flag_fall=100 slow_kmh=10 per_km=40 per_minute=6")
+    app.expect("HIRE", "OK ride=1")
+    clients = [Client() for _ in range(100)]
+    for _ in range(60):
+        for client in clients:
+            client.send("PULSES 60\nFARE")
+        for client in clients:
+            assert client.read() == "OK implausible_seconds=0"
+            assert client.read().startswith("OK status=hired ")
+    app.expect("END", "OK status=ended ride=1 fare=4100 seconds=6000 implausible_seconds=0")
+
+
+def largest_ride():
+    """Thirty days at the highest prices, in lines of the greatest length, with every extra."""
+    app = Client()
+    app.expect(
+        "TARIFF flag_fall=100000 slow_kmh=1 per_km=100000 per_minute=100000"
+        " night=22:00-06:00 night_per_km=100000 night_per_minute=100000"
+    )
+    app.expect("CALIBRATION 1000000")
+    app.expect("HIRE", "OK ride=1")
+    day = "PULSES" + " 0" * 2039 + " 55555x84361"
+    assert len(day) == 4096
+    for _ in range(30):
+        app.expect(day, "OK implausible_seconds=0")
+    app.expect("PULSES 0", "ERR ride_too_long")
+    for _ in range(100):
+        app.expect(f"EXTRA {'x' * 64} 100000")
+
+    app.send("RECEIPT")
+    head = dict(field.split("=") for field in app.read().split()[1:])
+    rupees = [int(app.read().split("rupees=")[1]) for _ in range(int(head["items"]))]
+    assert rupees == [
+        100000,
+        30 * (16 * 3600 - 2039) * 55555 // 10,
+        30 * 2039 * 100000 // 60,
+        30 * 8 * 3600 * 55555 // 10,
+    ] + [100000] * 100, rupees
+    assert sum(rupees) == int(head["fare"])
 
 
 def with_server(check):
@@ -41,4 +80,5 @@ def with_server(check):
             server.kill()
 
 
-with_server(shared_calibration)
+with_server(many_clients)
+with_server(largest_ride)
