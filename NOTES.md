@@ -24,3 +24,16 @@ SPEC.md is a short brief. These are the choices that its owner might want otherw
 5. I pay nothing for implausible pulses or for a pause, and my fare is final once my ride has ended.
 6. I pay night rates only for the part of my ride that was at night.
 7. Rounding never costs me anything, and the fare on the meter never goes down during a ride.
+
+## Other rules
+- A ride stays open when the app disconnects, and any connection can end it.
+- A connection that is silent for an hour, or takes 30 seconds over one line, is closed with no reply.
+- Commands are in capitals. An empty line is an unknown command, and an unfinished one isn't run.
+- The flag fall and the changeover speed are the same by day and by night.
+- A night's two times must differ. For one set of rates around the clock, leave the night out.
+- A receipt leaves out a distance or time item that no second was charged to, and keeps one that
+  comes to 0 rupees. Extras come last, in the order they were added, and can't be removed.
+- A receipt's meters are the distance that was charged for, rounded down. They leave out slow
+  traffic and pauses. The price comes from the pulses, and not from the rounded meters.
+- The clock can be set to any time from 1970 on, even an earlier one than it shows.
+- Ride numbers start again at 1 when the server restarts.

@@ -1,5 +1,101 @@
 # Simulated taxi meter
-A TCP server that plays a taxi meter, so that a driver app can be tried without driving around town.
+A TCP server that plays a taxi meter, so that a driver app can be tried without driving around town. You load a tariff and stream wheel pulses, and the app hires, pauses and ends rides, adds extras and polls the fare.
 
     stet build
     tmp/main --listen 127.0.0.1:9000
+
+Each server is one meter, which all its connections share. It saves nothing and has no sign-in, so to reach it from a phone, listen only on a network that you trust.
+
+## A ride
+Connect with any line client, such as `nc 127.0.0.1 9000`, and send the lines that are marked `>`. Until you change the calibration, the number of pulses in a second is the speed in km/h.
+
+    > TARIFF flag_fall=100 slow_kmh=10 per_km=40 per_minute=6 night=22:00-06:00 night_per_km=52.50 night_per_minute=9
+    OK
+    > CLOCK 2027-01-07T21:55
+    OK
+    > HIRE
+    OK ride=1
+    > PULSES 40x180 0x120
+    OK implausible_seconds=0
+    > FARE
+    OK status=hired ride=1 fare=192 seconds=300 implausible_seconds=0
+    > CALIBRATION 3000
+    ERR ride_open
+    > PULSES 60x180 900 950
+    OK implausible_seconds=2
+    > EXTRA toll 60
+    OK
+    > END
+    OK status=ended ride=1 fare=409 seconds=482 implausible_seconds=2
+    > RECEIPT
+    OK items=5 status=ended ride=1 fare=409 seconds=482 implausible_seconds=2 paused_seconds=0 started=2027-01-07T21:55:00
+    item=flag_fall rupees=100
+    item=day_distance meters=2000 per_km=40.00 rupees=80
+    item=day_time seconds=120 per_minute=6.00 rupees=12
+    item=night_distance meters=3000 per_km=52.50 rupees=157
+    item=extra name=toll rupees=60
+
+## How it charges
+**Time passes only with the pulses.** `PULSES` gives the wheel's count for each second, so a standing taxi sends zeros. For a ride in real time, send one count each second, from any connection.
+
+Each second of a ride is treated by the first row that fits it:
+
+| The second | It's charged |
+|-|-|
+| would be faster than 200 km/h | nothing, and is reported as implausible |
+| is paused | nothing |
+| is slower than `slow_kmh` | by time |
+| any other | by distance |
+
+Night rates apply from the night's first time up to, but not including, its second. Distance and time, by day and by night, are four items. Each is worked out from the whole ride's exact count, and rounded down to whole rupees. The fare is those, the flag fall and the extras.
+
+## The protocol
+A request is a line of words, ended by LF or CR LF. Its reply is one line, `OK …` or `ERR reason`, except that a receipt's first line is followed by `items` more. A refused request changes nothing.
+
+| Request | What it does |
+|-|-|
+| `TARIFF field=value …` | Loads a whole tariff. It needs `flag_fall`, `slow_kmh`, `per_km` and `per_minute`. For night rates, add `night`, `night_per_km` and `night_per_minute`. |
+| `CALIBRATION n` | Sets the pulses per kilometer, from 500 to 1,000,000. It starts at 3,600. |
+| `CLOCK 2027-01-07T21:55:00` | Sets the local time. The seconds are optional. It starts at noon on 2027-01-01. |
+| `TARIFF`, `CALIBRATION`, `CLOCK` | Shows that setting. |
+| `PULSES run …` | Lets up to a day pass, in a ride or not. `40` is a second with 40 pulses, and `40x60` is 60 such seconds. The reply counts this line's implausible seconds. |
+| `HIRE` | Opens a ride, and gives its number. |
+| `PAUSE`, `RESUME` | Stops or restarts the charging. Either can be repeated. |
+| `EXTRA name rupees` | Adds an item to the open ride. A name has up to 64 ASCII letters, digits, `-` and `_`. |
+| `END` | Ends the ride, and replies as `FARE` does. |
+| `FARE` | Shows the open ride, or else the last one. Its status is `hired`, `paused` or `ended`. Before the first ride, the reply is just `OK status=vacant`. |
+| `RECEIPT` | Itemizes the same ride. It's available until the next `HIRE`. |
+
+The flag fall and extras are whole rupees, and rates may have paisa. Each is from 0 to 100,000. `slow_kmh` is a whole number from 1 to 200.
+
+If a reply is lost, ask for `RECEIPT` or `CLOCK` before you send `EXTRA` or `PULSES` again, or they may count twice.
+
+| Reason | Meaning |
+|-|-|
+| `bad_argument` | An argument is missing, left over, malformed or out of range. |
+| `no_tariff` | No tariff has been loaded. |
+| `no_ride` | No ride is open, or for `RECEIPT`, there has never been one. |
+| `ride_open` | A setting or `HIRE` has to wait until the ride has ended. |
+| `ride_too_long` | The pulses would take the ride past 30 days. |
+| `too_many_extras` | The ride already has 100. |
+| `clock_at_end` | The pulses would take the clock past the year 9999. |
+| `unknown_command` | The line isn't a command. The connection is then closed. |
+| `line_too_long` | The line has over 4,096 bytes. The connection is then closed. |
+| `server_full` | There's no room for the connection, which is closed. |
+
+## What's proved
+- No second is charged for both time and distance. Each is charged as the table above says, so pauses and implausible pulses are free.
+- A receipt's items add up to the fare, and none is negative.
+- The tariff and the calibration can't change while a ride is open, and the clock can't be set.
+- A second is counted toward the night's items only in the tariff's night hours, and toward the day's only outside them.
+- A distance or time charge is never more than the exact price at its rate, and is less than a rupee below it.
+- An open ride's fare never goes down, and an extra adds exactly its amount. An ended ride doesn't change until the next one replaces it.
+- No sum of money overflows.
+
+Polling can't change a fare, because the compiler gives `FARE` and `RECEIPT` a meter that they can only read.
+
+## What's only tested
+- Reading requests, calling the right rule for each, and printing replies and receipts, including the meters and the count of implausible seconds.
+- That the day's items are priced at the day rates, and the night's at the night rates. Generated rides are compared with a plain model, item by item.
+- That a receipt is the same however the pulses were split into lines, and that a refused line of pulses changes nothing.
+- Connections, clients that act at the same time, and shutting down.
