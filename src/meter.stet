@@ -36,10 +36,19 @@ pub type Meter {
       @ride is some(after) and (after == before or after.number == before.number + 1)
     }
   }
+  // A method that refuses leaves everything as it was.
+  claim every method {
+    if fails { self == old self }
+  }
 
 pub fn Meter.new() -> Meter { Meter {} }
 
 pub fn Meter.has_open_ride(self) -> Bool { @ride is some(latest) and latest.is_open() }
+
+// The fare of the open ride, or else of the last one.
+pub spec fn Meter.shown_fare(self) -> Int {
+  if @ride is some(latest) { latest.fare() } else { 0 }
+}
 
 fn Meter.check_no_open_ride(self) {
   if @has_open_ride() { fail Refusal.ride_open }
@@ -74,6 +83,23 @@ pub fn Meter.set_clock(edit self, now: LocalTime) {
 pub fn Meter.hire(edit self) -> Int {
   claim succeeds == (old @tariff is not none and not old @has_open_ride())
   claim if succeeds { @has_open_ride() }
+  claim if succeeds {
+    result == (old @ride?.number else 0) + 1 and @ride?.number == result
+  }
+
+  // A ride starts at the flag fall, with nothing left over from the last one.
+  claim if succeeds {
+    @tariff is some(loaded) and @shown_fare() == loaded.flag_fall
+  }
+
+  claim if succeeds {
+    @ride is some(hired)
+      and hired.status is :hired
+      and hired.seconds == 0
+      and hired.extras.size == 0
+  }
+
+  claim self == Meter { ..old self, ride: @ride }
 
   @check_no_open_ride()
   tariff = @tariff else fail Refusal.no_tariff
@@ -86,24 +112,50 @@ pub fn Meter.hire(edit self) -> Int {
 pub fn Meter.set_ride_status(edit self, status: Status) {
   claim succeeds == old @has_open_ride()
   claim if succeeds { @ride?.status == status }
+  claim @shown_fare() == old @shown_fare()
+  claim self == Meter { ..old self, ride: @ride }
 
   edit latest = @ride else fail Refusal.no_ride
   latest.set_status(status)
 }
 
 pub fn Meter.add_extra(edit self, extra: Extra) {
+  claim succeeds == (old @ride is some(before) and before.is_open() and before.extras.size < 100)
+  claim if succeeds { @shown_fare() == old @shown_fare() + extra.rupees }
+  claim if old @ride is some(before) and succeeds {
+    @ride is some(after)
+      and after.extras == before.extras + [extra]
+      and after.status == before.status
+  }
+
+  claim self == Meter { ..old self, ride: @ride }
+
   edit latest = @ride else fail Refusal.no_ride
   latest.add_extra(extra)
 }
 
 // Lets a run's seconds pass. Nothing else makes time pass for the meter.
 pub fn Meter.count_pulses(edit self, run: Run) {
+  claim succeeds == old @has_time_for(run.seconds)
   claim if succeeds { @now == old @now + run.seconds }
   claim if old @ride is some(before) and before.is_open() and succeeds {
     @ride is some(after) and ride.is_metered(before, run, after)
   }
 
+  claim if not old @has_open_ride() { @ride == old @ride }
+
+  // A pause is free, and so are pulses that no taxi could give.
+  claim if old @ride?.status == :paused or run.pulses * 3_600 > 200 * old @calibration {
+    @shown_fare() == old @shown_fare()
+  }
+
   later = LocalTime.of(@now + run.seconds) else fail Refusal.clock_at_end
   if edit @ride is some(latest) and latest.is_open() { latest.count_pulses(run) }
   @now = later
+}
+
+// The clock ends with the year 9999, and an open ride lasts for 30 days at most.
+pub spec fn Meter.has_time_for(self, seconds: Int) -> Bool {
+  @now + seconds <= 253_402_300_799
+    and not (@ride is some(open) and open.is_open() and open.seconds + seconds > 30 * 86_400)
 }
