@@ -1,6 +1,6 @@
 // A ride's fare, item by item.
 import ./ride { ExtraName, Ride }
-import ./tariff { Rate, Rates }
+import ./tariff { Rate, Rates, Tariff }
 import ./usage { Usage }
 import ./wheel { Calibration }
 
@@ -18,6 +18,16 @@ pub fn items(ride: Ride) -> List<Item> {
   // The items add up to the fare, and none of them takes anything off it.
   claim result.sum(item => item.rupees) == ride.fare()
   claim every item in result { item.rupees >= 0 }
+
+  // Nothing is billed that wasn't used, or at a price that the tariff doesn't have.
+  claim every item in result { is_owed(item, ride) }
+
+  // The flag fall comes first and the extras last, with an item between for each kind of usage.
+  spec metered_count = kinds_used(ride.day) + kinds_used(ride.night)
+  claim result.size == 1 + metered_count + ride.extras.size and result[0].service is :flag_fall
+  claim every at, extra in ride.extras {
+    result[1 + metered_count + at] == Item { service: :extra(extra.name), rupees: extra.rupees }
+  }
 
   var listed: List<Item> = [Item { service: :flag_fall, rupees: ride.tariff.flag_fall }]
   listed.append(metered_items(:day, ride.day, ride.tariff.day_rates, ride.calibration))
@@ -54,3 +64,35 @@ fn metered_items(
 
   listed
 }
+
+// ## What the claims mean
+
+// An item shows the ride's own count and the tariff's rate, and costs their product, rounded down.
+spec fn is_owed(item: Item, ride: Ride) -> Bool {
+  match item.service {
+    :flag_fall => item.rupees == ride.tariff.flag_fall
+    :distance(period, meters, per_km) => {
+      used = usage_in(period, ride)
+      used.fast_seconds > 0
+        and per_km == rates_in(period, ride.tariff).per_km
+        and meters == used.pulses * 1_000 / ride.calibration
+        and item.rupees == used.pulses * per_km.units / (100 * ride.calibration)
+    }
+    :time(period, seconds, per_minute) => seconds > 0
+      and per_minute == rates_in(period, ride.tariff).per_minute
+      and seconds == usage_in(period, ride).slow_seconds
+      and item.rupees == seconds * per_minute.units / (100 * 60)
+    :extra(name) => ride.extras.any(extra => extra.name == name and extra.rupees == item.rupees)
+  }
+}
+
+spec fn usage_in(period: Period, ride: Ride) -> Usage {
+  if period is :night { ride.night } else { ride.day }
+}
+
+spec fn rates_in(period: Period, prices: Tariff) -> Rates {
+  if period is :night and prices.night is some(night) { night.rates } else { prices.day_rates }
+}
+
+// The two kinds are distance and time.
+spec fn kinds_used(used: Usage) -> Int { min(used.fast_seconds, 1) + min(used.slow_seconds, 1) }

@@ -48,6 +48,15 @@ pub fn Ride.is_open(self) -> Bool { @status is not :ended }
 
 // In whole rupees.
 pub fn Ride.fare(self) -> Int {
+  // The day's usage is priced at the day rates, and the night's at the night rates.
+  spec at_night = if @tariff.night is some(night) { night.rates } else { @tariff.day_rates }
+  spec day_metered = @day.pulses * @tariff.day_rates.per_km.units / (100 * @calibration)
+    + @day.slow_seconds * @tariff.day_rates.per_minute.units / (100 * 60)
+  spec night_metered = @night.pulses * at_night.per_km.units / (100 * @calibration)
+    + @night.slow_seconds * at_night.per_minute.units / (100 * 60)
+  claim result
+    == @tariff.flag_fall + day_metered + night_metered + @extras.sum(extra => extra.rupees)
+
   @tariff.flag_fall
     + @day.charge(@tariff.day_rates, @calibration)
     + @night.charge(@tariff.night_rates(), @calibration)
