@@ -2,6 +2,7 @@
 import ./clock { LocalTime }
 import ./refusal { Refusal }
 import ./ride { Extra, Ride, Status }
+import ./tally
 import ./tariff { Tariff }
 import ./wheel { Calibration, Run }
 
@@ -139,7 +140,9 @@ pub fn Meter.count_pulses(edit self, run: Run) {
   claim succeeds == old @has_time_for(run.seconds)
   claim if succeeds { @now == old @now + run.seconds }
   claim if old @ride is some(before) and before.is_open() and succeeds {
-    @ride is some(after) and ride.is_metered(before, run, after)
+    @ride is some(after)
+      and ride.is_metered(before, run, after)
+      and tally.has_counted(before, tally.steady(run.pulses, run.seconds), after)
   }
 
   claim if not old @has_open_ride() { @ride == old @ride }

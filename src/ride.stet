@@ -2,6 +2,7 @@
 // seconds, and never a rounded amount, so asking for the fare can't affect it.
 import ./clock { LocalTime }
 import ./refusal { Refusal }
+import ./tally
 import ./tariff { Fee, Tariff }
 import ./usage { Seconds, Usage }
 import ./wheel { Calibration, Run }
@@ -90,6 +91,10 @@ pub fn Ride.count_pulses(edit self, run: Run) {
   require LocalTime.of(@started + @seconds + run.seconds) is not none
   claim succeeds == (old @seconds + run.seconds <= 30 * 86_400)
   claim if succeeds { is_metered(old self, run, self) } else { self == old self }
+  claim if succeeds {
+    tally.has_counted(old self, tally.steady(run.pulses, run.seconds), self)
+  }
+
   claim @fare() >= old @fare()
 
   // No second is charged for both time and distance.
@@ -101,7 +106,11 @@ pub fn Ride.count_pulses(edit self, run: Run) {
   }
 
   if @seconds + run.seconds > usage.max_seconds { fail Refusal.ride_too_long }
-  for _ in 0..run.seconds { @count_second(run.pulses) }
+  for done in 0..run.seconds {
+    invariant tally.has_counted(old self, tally.steady(run.pulses, done), self)
+
+    @count_second(run.pulses)
+  }
 }
 
 fn Ride.count_second(edit self, pulses: Size) {
@@ -110,6 +119,7 @@ fn Ride.count_second(edit self, pulses: Size) {
   // Nothing is charged at the night rates by day, or at the day rates by night.
   spec is_night = (old @tariff).is_night(old @started + old @seconds)
   claim if is_night { @day == old @day } else { @night == old @night }
+  claim tally.of(self) == tally.after_second(old self, tally.of(old self), pulses)
 
   edit period = if @tariff.is_night(@started + @seconds) { @night } else { @day }
   if not wheel.is_plausible(pulses, @calibration) {
