@@ -5,6 +5,7 @@ import ./protocol { Command, Query }
 import ./receipt { Service }
 import ./refusal { Refusal }
 import ./ride { Ride }
+import ./tally
 import ./tariff { Rates, Tariff }
 import ./wheel { Run }
 
@@ -39,9 +40,21 @@ pub fn run(edit meter: Meter, command: Command) -> Text {
 }
 
 fn count_pulses(edit meter: Meter, runs: [Run]) -> Text {
+  claim if succeeds { tally.has_passed(old meter, tally.stream_of(runs), meter) }
+
   var implausible_seconds = 0
-  for run in runs {
+  for at, run in runs {
+    invariant tally.has_passed(old meter, tally.stream_of(runs[..at]), meter)
+
+    spec so_far = meter
     meter.count_pulses(run)
+    proof tally.lines_join(
+      old meter,
+      tally.stream_of(runs[..at]),
+      so_far,
+      tally.steady(run.pulses, run.seconds),
+      meter,
+    )
     if not wheel.is_plausible(run.pulses, meter.calibration) { implausible_seconds += run.seconds }
   }
 

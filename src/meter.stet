@@ -139,10 +139,12 @@ pub fn Meter.add_extra(edit self, extra: Extra) {
 pub fn Meter.count_pulses(edit self, run: Run) {
   claim succeeds == old @has_time_for(run.seconds)
   claim if succeeds { @now == old @now + run.seconds }
+  claim if succeeds {
+    tally.has_passed(old self, tally.steady(run.pulses, run.seconds), self)
+  }
+
   claim if old @ride is some(before) and before.is_open() and succeeds {
-    @ride is some(after)
-      and ride.is_metered(before, run, after)
-      and tally.has_counted(before, tally.steady(run.pulses, run.seconds), after)
+    @ride is some(after) and ride.is_metered(before, run, after)
   }
 
   claim if not old @has_open_ride() { @ride == old @ride }

@@ -1,8 +1,10 @@
 // README.md's rules for charging, written out one second at a time for the claims to use. None of
 // this is built, and it mustn't share the meter's own helpers, or one slip would change both.
+import ./meter { Meter }
 import ./ride { Ride }
 import ./tariff { Tariff }
 import ./usage { Usage }
+import ./wheel { Run }
 
 // Everything that a ride has counted.
 pub spec data Tally {
@@ -85,4 +87,52 @@ pub spec fn steady(pulses: Int, seconds: Int) -> [Int] {
   claim result.size == max(seconds, 0)
 
   if seconds <= 0 { [] } else { steady(pulses, seconds - 1) + [pulses] }
+}
+
+// The seconds of a line of pulses.
+pub spec fn stream_of(runs: [Run]) -> [Int] {
+  claim result.size == runs.sum(run => run.seconds)
+
+  last = runs.last() else return []
+  stream_of(runs[..runs.size - 1]) + steady(last.pulses, last.seconds)
+}
+
+// Returns whether `after` is `before` once these seconds have passed, in a ride or not.
+pub spec fn has_passed(before: Meter, stream: [Int], after: Meter) -> Bool {
+  after.now == before.now + stream.size
+    and after.tariff == before.tariff
+    and after.calibration == before.calibration
+    and if before.ride is some(open) and open.status is not :ended {
+      after.ride is some(later) and has_counted(open, stream, later)
+    } else {
+      after.ride == before.ride
+    }
+}
+
+// ## However the pulses are split
+// By the first lemma, any number of lines do what one line with all their seconds does. By the
+// second, those seconds decide the whole meter, and so its receipt.
+
+pub proof fn lines_join(start: Meter, first: [Int], middle: Meter, second: [Int], end: Meter) {
+  require has_passed(start, first, middle), has_passed(middle, second, end)
+
+  claim has_passed(start, first + second, end)
+
+  if start.ride is some(before) and before.is_open() and middle.ride is some(between) {
+    counts_join(before, first, between, second)
+  }
+}
+
+pub proof fn seconds_decide_the_meter(start: Meter, stream: [Int], one: Meter, other: Meter) {
+  require has_passed(start, stream, one), has_passed(start, stream, other)
+
+  claim one == other
+}
+
+proof fn counts_join(start: Ride, first: [Int], middle: Ride, second: [Int]) {
+  require has_counted(start, first, middle)
+
+  claim after_stream(middle, second) == after_stream(start, first + second)
+
+  if second.size > 0 { counts_join(start, first, middle, second[..second.size - 1]) }
 }
