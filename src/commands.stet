@@ -21,6 +21,25 @@ pub fn answer(meter: Meter, query: Query) -> Text {
 
 // If this fails, discard the meter, since the command may have been carried out in part.
 pub fn run(edit meter: Meter, command: Command) -> Text {
+  claim succeeds == is_allowed(old meter, command)
+  claim if succeeds { is_carried_out(old meter, command, meter) }
+  claim if fails and command is not :pulses(_) { meter == old meter }
+
+  // The rest hold for any command, even one that's added later and replaces the whole meter, which
+  // the claims on Meter's methods wouldn't see.
+  claim if old meter.ride is some(before) and before.is_open() {
+    meter.tariff == old meter.tariff
+      and meter.calibration == old meter.calibration
+      and (command is :pulses(_) or meter.now == old meter.now)
+      and meter.ride is some(after)
+      and after.number == before.number
+      and after.fare() >= before.fare()
+  }
+
+  claim if old meter.ride is some(before) and not before.is_open() and command is not :hire {
+    meter.ride == before
+  }
+
   match command {
     :load_tariff(tariff) => meter.load_tariff(tariff)
     :calibrate(calibration) => meter.calibrate(calibration)
@@ -41,6 +60,7 @@ pub fn run(edit meter: Meter, command: Command) -> Text {
 
 fn count_pulses(edit meter: Meter, runs: [Run]) -> Text {
   claim if succeeds { tally.has_passed(old meter, tally.stream_of(runs), meter) }
+  claim succeeds == (old meter).has_time_for(runs.sum(run => run.seconds))
 
   var implausible_seconds = 0
   for at, run in runs {
@@ -107,4 +127,40 @@ fn tariff_fields(tariff: Tariff) -> Text {
 
 fn rate_fields(rates: Rates, prefix: Str) -> Text {
   "{prefix}per_km={rates.per_km} {prefix}per_minute={rates.per_minute}"
+}
+
+// ## What the claims mean
+
+spec fn is_allowed(meter: Meter, command: Command) -> Bool {
+  is_open = meter.ride is some(latest) and latest.status is not :ended
+  match command {
+    :load_tariff(_) | :calibrate(_) | :set_clock(_) => not is_open
+    :pulses(runs) => meter.has_time_for(runs.sum(run => run.seconds))
+    :hire => not is_open and meter.tariff is not none
+    :pause | :resume | :end => is_open
+    :add_extra(_) => is_open and meter.ride is some(open) and open.extras.size < 100
+  }
+}
+
+spec fn is_carried_out(before: Meter, command: Command, after: Meter) -> Bool {
+  // This keeps the parts of a rupee too, which don't show in the fare yet.
+  has_same_counts = before.ride is some(earlier)
+    and after.ride is some(later)
+    and tally.of(later) == tally.of(earlier)
+  is_free = has_same_counts and after.shown_fare() == before.shown_fare()
+  match command {
+    :load_tariff(tariff) => after.tariff == tariff
+    :calibrate(calibration) => after.calibration == calibration
+    :set_clock(now) => after.now == now
+    :pulses(runs) => tally.has_passed(before, tally.stream_of(runs), after)
+    :hire => after.ride is some(hired)
+      and hired.status is :hired
+      and hired.seconds == 0
+      and before.tariff?.flag_fall == hired.fare()
+    :pause => after.ride?.status == :paused and is_free
+    :resume => after.ride?.status == :hired and is_free
+    :add_extra(extra) =>
+      has_same_counts and after.shown_fare() == before.shown_fare() + extra.rupees
+    :end => after.ride?.status == :ended and is_free
+  }
 }
