@@ -1,4 +1,4 @@
-import ./model { Model, Prices, Step }
+import ./model { Model, Script }
 
 // Handles a line as talk.stet does, but with no connection.
 fn Meter.send(edit self, line: Str) -> Text {
@@ -341,35 +341,26 @@ fn numbers(reply: Str, name: Str) -> List<Int> {
   reply.words().filter_map(word => (try word.strip_prefix("{name}=")).to_int())
 }
 
-fn ride_near_midnight(prices: Prices, steps: [Step]) -> List<Step> {
-  start: List<Step> = [:load(prices), :set_clock(90), :hire]
-  start + steps
-}
-
-test "what the meter accepts and prints agrees with a plain model" (
-  prices: Prices,
-  steps: List<Step>,
-) {
+test "every reply agrees with a plain model, to the letter" (script: Script) {
   var meter = Meter(), plain = Model()
-  for step in ride_near_midnight(prices, steps) {
-    expect meter.send(step.request()).starts_with("OK") == plain.apply(step)
+  for step in script.all_steps() {
+    expect meter.send(step.request()) == plain.apply(step)
+    for (query, expected) in plain.answers() { expect meter.send(query) == expected }
+
     printed = meter.send("RECEIPT")
-    expect numbers(printed, "rupees") == plain.bill()
-    expect numbers(printed, "fare").sum() == plain.bill().sum()
-    expect numbers(meter.send("FARE"), "fare") == numbers(printed, "fare")
+    expect numbers(printed, "rupees").sum() == numbers(meter.send("FARE"), "fare").sum()
   }
 }
 
-test "polling every second gives the same receipt as never polling" (
-  prices: Prices,
-  steps: List<Step>,
-) {
+test "polling every second gives the same receipt as never polling" (script: Script) {
   var quiet = Meter(), polled = Meter()
-  for step in ride_near_midnight(prices, steps) {
+  for step in script.all_steps() {
     _ = quiet.send(step.request())
-    if step is :pulses(count, seconds) {
-      for _ in 0..seconds {
-        for line in ["PULSES {count}", "FARE", "RECEIPT"] { _ = polled.send(line) }
+    if step is :pulses(runs) {
+      for run in runs {
+        for _ in 0..run.seconds {
+          for line in ["PULSES {run.count}", "FARE", "RECEIPT"] { _ = polled.send(line) }
+        }
       }
     } else {
       _ = polled.send(step.request())

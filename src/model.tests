@@ -1,44 +1,62 @@
 // A slow, plain meter, which shares no code with the real one. It writes down every second of a
 // ride, and works the bill out afresh each time.
 
-pub data Prices {
-  flag_fall: Rupees,
-  slow_kmh: Int where 1 <= it <= 40,
-  day_km_paisa: Paisa,
-  day_minute_paisa: Paisa,
-  night_km_paisa: Paisa,
-  night_minute_paisa: Paisa,
+pub data Prices { flag_fall: Rupees, slow_kmh: Int where 1 <= it <= 200, day: Rates, night: Night? }
+
+pub data Rates { km_paisa: Paisa, minute_paisa: Paisa }
+
+pub data Night { from: Edge, until: Edge, rates: Rates } where from != until
+
+// Nights begin and end at these times, and the clock is set to just before one of them, so that
+// short rides cross an end of the night, or both.
+pub table Edge | minute: Int {
+  at_0000      | 0
+  at_0001      | 1
+  at_0600      | 6 * 60
+  at_0601      | 6 * 60 + 1
+  at_2230      | 22 * 60 + 30
+  at_2359      | 23 * 60 + 59
 }
 
 pub type Rupees = Int where 0 <= it <= 500
 pub type Paisa = Int where 0 <= it <= 20_000
 pub type PulsesPerKm = Int where 500 <= it <= 8_000
-pub type PulseCount = Int where 0 <= it <= 300
 pub type Span = Int where 1 <= it <= 180  // In seconds.
 
-// The clock is set to within three minutes of midnight, and the night is the two minutes around it,
-// so that short rides cross both of its ends.
+pub data Run { count: Int where 0 <= it <= 300, seconds: Span }
+
+pub type Runs = List<Run> where 1 <= it.size <= 3
+
 pub type Step =
   | load(Prices)
   | calibrate(PulsesPerKm)
-  | set_clock(seconds_to_midnight: Span)
-  | pulses(count: PulseCount, seconds: Span)
+  | set_clock(before: Edge, seconds: Span)
+  | pulses(Runs)
+  | garbled_pulses(Runs)  // The line's last word isn't a run.
   | hire
   | pause
   | resume
   | extra(Rupees)
   | end
 
+pub data Script { prices: Prices, starts_at_dusk: Bool, steps: List<Step> }
+
+// A script begins by hiring the taxi 90 seconds before an end of its night.
+pub fn Script.all_steps(self) -> List<Step> {
+  edge = if @starts_at_dusk { @prices.night?.from } else { @prices.night?.until }
+  start: List<Step> = [:load(@prices), :set_clock(edge else :at_0000, 90), :hire]
+  start + @steps
+}
+
+// ## Text
+
 pub fn Step.request(self) -> Text {
   match self {
-    :load(prices) => "TARIFF flag_fall={prices.flag_fall} slow_kmh={prices.slow_kmh}"
-      + " per_km={price(prices.day_km_paisa)} per_minute={price(prices.day_minute_paisa)}"
-      + " night=23:59-00:01 night_per_km={price(prices.night_km_paisa)}"
-      + " night_per_minute={price(prices.night_minute_paisa)}"
+    :load(prices) => "TARIFF {prices.fields()}"
     :calibrate(pulses) => "CALIBRATION {pulses}"
-    :set_clock(left) =>
-      "CLOCK 2027-01-07T23:{(3_600 - left) / 60}:{((3_600 - left) % 60).zero_pad(2)}"
-    :pulses(count, seconds) => "PULSES {count}x{seconds}"
+    :set_clock(edge, seconds) => "CLOCK {date_and_time(edge.on_the_7th() - seconds)}"
+    :pulses(runs) => pulses_line(runs)
+    :garbled_pulses(runs) => "{pulses_line(runs)} 5x"
     :hire => "HIRE"
     :pause => "PAUSE"
     :resume => "RESUME"
@@ -47,89 +65,175 @@ pub fn Step.request(self) -> Text {
   }
 }
 
+fn pulses_line(runs: [Run]) -> Text {
+  "PULSES " + runs.map(run => "{run.count}x{run.seconds}").join(" ")
+}
+
+fn Prices.fields(self) -> Text {
+  by_day = "flag_fall={@flag_fall} slow_kmh={@slow_kmh} per_km={price(@day.km_paisa)}"
+    + " per_minute={price(@day.minute_paisa)}"
+  night = @night else return by_day
+  "{by_day} night={hh_mm(night.from.minute)}-{hh_mm(night.until.minute)}"
+    + " night_per_km={price(night.rates.km_paisa)}"
+    + " night_per_minute={price(night.rates.minute_paisa)}"
+}
+
 fn price(paisa: Int) -> Text { "{paisa / 100}.{(paisa % 100).zero_pad(2)}" }
 
-data Second { pulses: Int, is_night: Bool, is_paused: Bool }
+fn hh_mm(minute: Int) -> Text { "{(minute / 60).zero_pad(2)}:{(minute % 60).zero_pad(2)}" }
 
-data Trip { prices: Prices, pulses_per_km: Int, seconds: List<Second> = [], extras: List<Int> = [] }
+// The model's times are seconds since 2027 began, and they stay within January.
+fn date_and_time(at: Int) -> Text {
+  "2027-01-{(at / 86_400 + 1).zero_pad(2)}T{hh_mm(at % 86_400 / 60)}:{(at % 60).zero_pad(2)}"
+}
+
+fn Edge.on_the_7th(self) -> Int { 6 * 86_400 + @minute * 60 }
+
+// ## The meter
 
 pub type Model {
   prices: Prices? = none,
   pulses_per_km: Int = 3_600,
-  second_of_day: Int = 12 * 3_600,
-  is_open: Bool = false,
-  is_paused: Bool = false,
+  now: Int = 12 * 3_600,
   trip: Trip? = none,
 }
 
 pub fn Model.new() -> Model { Model {} }
 
-fn Model.allows(self, step: Step) -> Bool {
+fn Model.refusal(self, step: Step) -> Str? {
+  is_open = @trip is some(trip) and trip.status != "ended"
   match step {
-    :load(_) | :calibrate(_) | :set_clock(_) => not @is_open
-    :hire => not @is_open and @prices is not none
-    :pause | :resume | :end => @is_open
-    :extra(_) => @is_open and @trip is some(trip) and trip.extras.size < 100
-    :pulses(_, _) => true
+    :load(_) | :calibrate(_) | :set_clock(_, _) | :hire if is_open => "ride_open"
+    :hire if @prices is none => "no_tariff"
+    :pause | :resume | :end | :extra(_) if not is_open => "no_ride"
+    :extra(_) if @trip?.extras.size == 100 => "too_many_extras"
+    :garbled_pulses(_) => "bad_argument"
+    else => none
   }
 }
 
-// Returns whether the step is accepted.
-pub fn Model.apply(edit self, step: Step) -> Bool {
-  if not @allows(step) { return false }
+// Returns the reply.
+pub fn Model.apply(edit self, step: Step) -> Text {
+  if @refusal(step) is some(reason) { return "ERR {reason}" }
   match step {
     :load(prices) => @prices = prices
     :calibrate(pulses) => @pulses_per_km = pulses
-    :set_clock(left) => @second_of_day = 86_400 - left
-    :pulses(count, seconds) => {
-      for _ in 0..seconds { @pass_second(count) }
-    }
+    :set_clock(edge, seconds) => @now = edge.on_the_7th() - seconds
+    :pulses(runs) => return @pass(runs)
+    :garbled_pulses(_) => panic("it's always refused")
     :hire => {
-      @trip = Trip { prices: @prices else panic("it was allowed"), pulses_per_km: @pulses_per_km }
-      @is_open = true
-      @is_paused = false
+      number = (@trip?.number else 0) + 1
+      prices = @prices else panic("it was allowed")
+      @trip = Trip { number, prices, pulses_per_km: @pulses_per_km, started: @now }
+      return "OK ride={number}"
     }
-    :pause => @is_paused = true
-    :resume => @is_paused = false
-    :extra(rupees) => {
-      edit trip = @trip else panic("it was allowed")
-      trip.extras.push(rupees)
+    :pause => @open_trip().status = "paused"
+    :resume => @open_trip().status = "hired"
+    :extra(rupees) => @open_trip().extras.push(rupees)
+    :end => {
+      @open_trip().status = "ended"
+      return "OK {@open_trip().summary()}"
     }
-    :end => @is_open = false
   }
 
-  true
+  "OK"
 }
 
-fn Model.pass_second(edit self, pulses: Int) {
-  is_night = @second_of_day >= 86_340 or @second_of_day < 60
-  second = Second { pulses, is_night, is_paused: @is_paused }
-  if @is_open and edit @trip is some(trip) { trip.seconds.push(second) }
-  @second_of_day = (@second_of_day + 1) % 86_400
-}
+fn Model.open_trip(self) -> edit Trip { @trip else panic("the step was allowed") }
 
-// Returns the rupees of each item on the latest ride's receipt.
-pub fn Model.bill(self) -> List<Int> {
-  trip = @trip else return []
-  prices = trip.prices
-  var bill: List<Int> = [prices.flag_fall]
-  for (is_night, km_paisa, minute_paisa) in [
-    (false, prices.day_km_paisa, prices.day_minute_paisa),
-    (true, prices.night_km_paisa, prices.night_minute_paisa),
-  ] {
-    charged = trip.seconds.filter(
-      second => second.is_night == is_night and not second.is_paused and trip.kmh(second) <= 200.0
-    )
-    fast = charged.filter(second => trip.kmh(second) >= F64(prices.slow_kmh))
-    slow_count = charged.size - fast.size
-    if fast.size > 0 {
-      bill.push(fast.sum(second => second.pulses * km_paisa) / trip.pulses_per_km / 100)
+fn Model.pass(edit self, runs: [Run]) -> Text {
+  var implausible = 0
+  for run in runs {
+    kmh = F64(run.count * 3_600) / F64(@pulses_per_km)
+    for _ in 0..run.seconds {
+      if kmh > 200.0 { implausible += 1 }
+      if edit @trip is some(trip) and trip.status != "ended" {
+        is_night = trip.prices.night is some(night) and night.covers(@now % 86_400 / 60)
+        is_paused = trip.status == "paused"
+        trip.seconds.push(Second { pulses: run.count, kmh, is_night, is_paused })
+      }
+
+      @now += 1
     }
-
-    if slow_count > 0 { bill.push(slow_count * minute_paisa / 60 / 100) }
   }
 
-  bill + trip.extras
+  "OK implausible_seconds={implausible}"
 }
 
-fn Trip.kmh(self, second: Second) -> F64 { F64(second.pulses * 3_600) / F64(@pulses_per_km) }
+fn Night.covers(self, minute: Int) -> Bool {
+  end = if @until.minute < @from.minute { @until.minute + 1_440 } else { @until.minute }
+  @from.minute <= minute < end or @from.minute <= minute + 1_440 < end
+}
+
+// Returns each query with its reply.
+pub fn Model.answers(self) -> List<(Text, Text)> {
+  [
+    ("TARIFF", if @prices is some(prices) { "OK {prices.fields()}" } else { "ERR no_tariff" }),
+    ("CALIBRATION", "OK {@pulses_per_km}"),
+    ("CLOCK", "OK {date_and_time(@now)}"),
+    ("FARE", if @trip is some(trip) { "OK {trip.summary()}" } else { "OK status=vacant" }),
+    ("RECEIPT", if @trip is some(trip) { trip.receipt() } else { "ERR no_ride" }),
+  ]
+}
+
+// ## The bill
+
+data Second { pulses: Int, kmh: F64, is_night: Bool, is_paused: Bool }
+
+data Trip {
+  number: Int,
+  prices: Prices,
+  pulses_per_km: Int,
+  started: Int,
+  status: Text = "hired",
+  seconds: List<Second> = [],
+  extras: List<Int> = [],
+}
+
+data Line { words: Text, rupees: Int }
+
+fn Trip.bill(self) -> List<Line> {
+  var bill: List<Line> = [Line { words: "flag_fall", rupees: @prices.flag_fall }]
+  bill.append(@metered("day", @prices.day))
+  if @prices.night is some(night) { bill.append(@metered("night", night.rates)) }
+  bill + @extras.map(rupees => Line { words: "extra name=toll", rupees })
+}
+
+fn Trip.metered(self, period: Str, rates: Rates) -> List<Line> {
+  charged = @seconds.filter(
+    second => second.is_night == (period == "night")
+      and not second.is_paused
+      and second.kmh <= 200.0
+  )
+  fast = charged.filter(second => second.kmh >= F64(@prices.slow_kmh))
+  slow_count = charged.size - fast.size
+  var lines = List<Line>()
+  if fast.size > 0 {
+    meters = fast.sum(second => second.pulses * 1_000) / @pulses_per_km
+    lines.push(Line {
+      words: "{period}_distance meters={meters} per_km={price(rates.km_paisa)}",
+      rupees: fast.sum(second => second.pulses * rates.km_paisa) / @pulses_per_km / 100,
+    })
+  }
+
+  if slow_count > 0 {
+    lines.push(Line {
+      words: "{period}_time seconds={slow_count} per_minute={price(rates.minute_paisa)}",
+      rupees: slow_count * rates.minute_paisa / 60 / 100,
+    })
+  }
+
+  lines
+}
+
+fn Trip.summary(self) -> Text {
+  "status={@status} ride={@number} fare={@bill().sum(line => line.rupees)} seconds={@seconds.size}"
+    + " implausible_seconds={@seconds.count(second => second.kmh > 200.0)}"
+}
+
+fn Trip.receipt(self) -> Text {
+  bill = @bill()
+  paused = @seconds.count(second => second.is_paused and second.kmh <= 200.0)
+  "OK items={bill.size} {@summary()} paused_seconds={paused} started={date_and_time(@started)}"
+    + bill.map(line => "\nitem={line.words} rupees={line.rupees}").join("")
+}
