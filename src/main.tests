@@ -1,8 +1,11 @@
 // These tests run the real main on a simulated network and clock.
 import tasks
 import server/scenarios { checkpoint, close, send_sigterm, write_bytes }
+import ./model { Model, Script }
 
 with scenarios
+
+const tariff: Str = "TARIFF flag_fall=100 slow_kmh=10 per_km=40 per_minute=6"
 
 fn with_server(scenario: fn()) {
   scenarios.run(main, settings: ["--listen", "127.0.0.1:8090"], scenario)
@@ -17,14 +20,6 @@ test "connections share one meter, and a refusal leaves a connection open" {
   with_server(() => {
     expect send("a", "CALIBRATION 1\r\nCALIBRATION 4000") == "ERR bad_argument\nOK"
     expect send("b", "CALIBRATION") == "OK 4000"
-  })
-}
-
-test "pulses that are refused partway change nothing" {
-  with_server(() => {
-    expect send("wheel", "CLOCK 9999-12-31T23:59:00") == "OK"
-    expect send("wheel", "PULSES 0x59 0") == "ERR clock_at_end"
-    expect send("wheel", "CLOCK") == "OK 9999-12-31T23:59:00"
   })
 }
 
@@ -57,9 +52,80 @@ test "a shutdown doesn't wait for an idle client" {
   })
 }
 
-// ## Several clients
+// ## Refusals
 
-const tariff: Str = "TARIFF flag_fall=100 slow_kmh=10 per_km=40 per_minute=6"
+// Sends a request that has to be refused, and has to leave all that a client can see as it was.
+fn expect_refusal(request: Str, reason: Str) {
+  queries = "TARIFF\nCALIBRATION\nCLOCK\nFARE\nRECEIPT"
+  before = send("app", queries)
+  expect send("wheel", request) == "ERR {reason}"
+  expect send("app", queries) == before
+}
+
+test "pulses that are refused partway change nothing" {
+  with_server(() => {
+    expect send("wheel", "CLOCK 9999-12-31T23:59:00") == "OK"
+    expect send("wheel", "PULSES 0x59 0") == "ERR clock_at_end"
+    expect send("wheel", "CLOCK") == "OK 9999-12-31T23:59:00"
+  })
+}
+
+test "no refusal changes an open ride, even partway through its line" {
+  status_change = each("RESUME", "PAUSE")
+  with_server(() => {
+    expect send("app", "{tariff}\nCLOCK 9999-12-31T23:55\nHIRE") == "OK\nOK\nOK ride=1"
+    expect send("app", "PULSES 60x60\n{status_change}") == "OK implausible_seconds=0\nOK"
+    expect_refusal("PULSES 60x60 0x60 900x60 60x60", "clock_at_end")
+    expect_refusal("PULSES 60x60 five", "bad_argument")
+    expect_refusal("PULSES 60x60 0x86400", "bad_argument")
+    expect_refusal("EXTRA toll 100001", "bad_argument")
+    expect_refusal("END now", "bad_argument")
+    for request in [
+      tariff.replace("40", "80"),
+      "CALIBRATION 1800",
+      "CLOCK 2027-01-07T12:00",
+      "HIRE",
+    ] {
+      expect_refusal(request, "ride_open")
+    }
+
+    _ = send("app", "EXTRA bag 1\n".repeat(100).trim_end())
+    expect_refusal("EXTRA bag 1", "too_many_extras")
+    expect_refusal("end", "unknown_command")
+  })
+}
+
+test "pulses that would take a ride past 30 days change nothing, and those that fit still count" {
+  set_time_limit(120s)
+  with_server(() => {
+    expect send("app", "{tariff}\nHIRE") == "OK\nOK ride=1"
+    for seconds in List.filled(29, 86_400) + [86_280] {
+      expect send("wheel", "PULSES 0x{seconds}") == "OK implausible_seconds=0"
+    }
+
+    expect_refusal("PULSES 60x60 0x60 0", "ride_too_long")
+    expect send("wheel", "PULSES 60x60 0x60") == "OK implausible_seconds=0"
+    expect send("app", "END")
+      == "OK status=ended ride=1 fare=259334 seconds=2592000 implausible_seconds=0"
+  })
+}
+
+// commands.tests has a stand-in for talk.stet, so only this runs the model against the real thing.
+test "the server agrees with a plain model, in what it accepts and what it refuses" (
+  script: Script,
+) {
+  with_server(() => {
+    var plain = Model()
+    for step in script.all_steps().first_items(20) {
+      expect send("wheel", step.request()) == plain.apply(step)
+      answers = plain.answers()
+      expect send("app", answers.map(pair => pair.0).join("\n"))
+        == answers.map(pair => pair.1).join("\n")
+    }
+  })
+}
+
+// ## Several clients
 
 test "a ride outlives the app's connection, and half a line isn't run" {
   with_server(() => {
