@@ -1,6 +1,6 @@
 // These tests run the real main on a simulated network and clock.
 import tasks
-import server/scenarios { checkpoint, close, send_sigterm, write_bytes }
+import server/scenarios { checkpoint, close, send_sigterm, wait, write_bytes }
 import ./model { Model, Script }
 
 with scenarios
@@ -49,6 +49,69 @@ test "a shutdown doesn't wait for an idle client" {
     expect since.exit_codes() == [0]
     elapsed_ms = checkpoint().at - since.at
     expect elapsed_ms < 1000
+  })
+}
+
+// ## Slow clients
+
+// Listens for a moment, and returns whether the server has closed the connection. It may not have
+// sent anything.
+fn is_closed_silently(connection: Str) -> Bool {
+  reply = write_bytes(connection, "", 100ms)
+  expect reply.bytes() == ""
+  reply.is_closed()
+}
+
+test "a connection is closed after a silent hour, and its ride stays open" {
+  with_server(() => {
+    expect send("app", "{tariff}\nHIRE") == "OK\nOK ride=1"
+    wait(1h - 2s)
+    expect send("app", "PAUSE") == "OK"  // The hour starts again.
+    wait(1h - 2s)
+    expect not is_closed_silently("app")
+    wait(4s)
+    expect is_closed_silently("app")
+    expect send("other", "FARE")
+      == "OK status=paused ride=1 fare=100 seconds=0 implausible_seconds=0"
+  })
+}
+
+test "a client may be silent for an hour before its first line too" {
+  with_server(() => {
+    expect not is_closed_silently("app")
+    wait(1h - 2s)
+    expect not is_closed_silently("app")
+    wait(4s)
+    expect is_closed_silently("app")
+  })
+}
+
+// Takes 28 seconds over "CALIBRATION 4000", and doesn't end the line.
+fn send_slowly(connection: Str) {
+  for piece in ["CALI", "BRAT", "ION ", "4000"] {
+    expect write_bytes(connection, piece, 7s).bytes() == ""
+  }
+}
+
+test "a line may take almost 30 seconds, however long the connection has been open" {
+  with_server(() => {
+    for _ in 0..2 {
+      send_slowly("app")
+      expect send("app", "") == "OK"
+      wait(10m)
+    }
+
+    expect send("app", "CALIBRATION") == "OK 4000"
+  })
+}
+
+test "a line that takes 30 seconds closes the connection, and isn't run" {
+  with_server(() => {
+    send_slowly("slow")
+    expect not is_closed_silently("slow")
+    wait(3s)
+    expect is_closed_silently("slow")
+    expect send("app", "CALIBRATION") == "OK 3600"
   })
 }
 
