@@ -1,15 +1,19 @@
 #!/usr/bin/env python3
 """Tries the built server over real sockets. PROGRAM is its path, and PORT is a free port."""
 import os
+import resource
 import socket
 import subprocess
+import time
 
 PORT = int(os.environ["PORT"])
+FEW_FILES = 128
 
 
 class Client:
     def __init__(self):
-        self.stream = socket.create_connection(("127.0.0.1", PORT), timeout=30).makefile("rw")
+        self.socket = socket.create_connection(("127.0.0.1", PORT), timeout=30)
+        self.stream = self.socket.makefile("rw")
 
     def send(self, line):
         self.stream.write(line + "\n")
@@ -17,6 +21,12 @@ class Client:
 
     def read(self):
         return self.stream.readline().rstrip("\n")
+
+    def hang_up(self):
+        """Stops sending, and returns all that arrives before the server closes its side."""
+        self.socket.shutdown(socket.SHUT_WR)
+        with self.socket, self.stream:
+            return self.stream.read()
 
     def expect(self, line, expected="OK"):
         self.send(line)
@@ -68,9 +78,49 @@ def largest_ride():
     assert sum(rupees) == int(head["fare"])
 
 
-def with_server(check):
+def full_server():
+    """A client that there's no room for is told so. Its line isn't run, and the ride goes on."""
+    app = Client()
+    app.expect("TARIFF flag_fall=100 slow_kmh=10 per_km=40 per_minute=6")
+    app.expect("HIRE", "OK ride=1")
+    admitted = []
+    for _ in range(FEW_FILES):
+        client = Client()
+        client.send("EXTRA seat 1")
+        reply = client.read()
+        if reply != "OK":
+            break
+        admitted.append(client)
+    assert reply == "ERR server_full", reply
+    assert client.stream.read() == ""
+    assert len(admitted) >= 10, len(admitted)
+
+    fare = f"OK status=hired ride=1 fare={100 + len(admitted)} seconds=0 implausible_seconds=0"
+    for client in [app] + admitted:
+        client.expect("FARE", fare)
+
+    # A client that leaves makes room, a moment after its connection has closed.
+    assert admitted[0].hang_up() == ""
+    for _ in range(100):
+        client = Client()
+        client.send("FARE")
+        reply = client.read()
+        if reply != "ERR server_full":
+            break
+        time.sleep(0.1)
+    assert reply == fare, reply
+
+
+def allow_few_files():
+    """The server works out how many connections fit from the files that it may open."""
+    resource.setrlimit(resource.RLIMIT_NOFILE, (FEW_FILES, FEW_FILES))
+
+
+def with_server(check, before_start=None):
     command = [os.environ["PROGRAM"], "--listen", f"127.0.0.1:{PORT}"]
-    with subprocess.Popen(command, stdout=subprocess.PIPE, text=True) as server:
+    with subprocess.Popen(
+        command, stdout=subprocess.PIPE, text=True, preexec_fn=before_start
+    ) as server:
         try:
             assert server.stdout.readline() == f"listening on 127.0.0.1:{PORT}\n"
             check()
@@ -82,3 +132,4 @@ def with_server(check):
 
 with_server(many_clients)
 with_server(largest_ride)
+with_server(full_server, before_start=allow_few_files)
