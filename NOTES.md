@@ -14,6 +14,9 @@ SPEC.md is a short brief. These are the choices that its owner might want otherw
   isn't suspect, so that a developer needn't simulate acceleration.
 - **What is a whole-number item?** Whole rupees, rounded down, in the passenger's favor.
 - **Is the tariff an official one?** No tariff is built in. The one in README.md is made up.
+- **Should a rate be written as strictly as a whole number?** It isn't: `+40` and `1e2` are rates,
+  though `CALIBRATION +900` is refused. Each is read at its exact value, and refusing them could
+  break an app that sends them. `parse_rate` is the place to narrow it.
 
 ## What must always hold
 1. I never pay for both time and distance for the same moment: it's time in slow traffic, and
@@ -29,6 +32,9 @@ SPEC.md is a short brief. These are the choices that its owner might want otherw
 - A ride stays open when the app disconnects, and any connection can end it.
 - A connection that is silent for an hour, or takes 30 seconds over one line, is closed with no reply.
 - Commands are in capitals. An empty line is an unknown command, and an unfinished one isn't run.
+- Any number of spaces and tabs may surround a word. A line that isn't UTF-8 is an unknown command.
+- A connection that begins as HTTP or TLS does is closed with no reply.
+- When the server is full, a new client may take the place of one that has never sent anything.
 - The flag fall and the changeover speed are the same by day and by night.
 - A night's two times must differ. For one set of rates around the clock, leave the night out.
 - A receipt leaves out a distance or time item that no second was charged to, and keeps one that

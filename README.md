@@ -68,6 +68,8 @@ A request is a line of words, ended by LF or CR LF. Its reply is one line, `OK â
 
 The flag fall and extras are whole rupees, and rates may have paisa. Each is from 0 to 100,000. `slow_kmh` is a whole number from 1 to 200.
 
+A whole number is written in digits alone, so `+900` and `9e2` are refused. A rate is a decimal number, which may also have a sign, an exponent of up to three digits, and a point with digits on only one side: `40`, `42.75`, `40.`, `.5`, `+40`, `-0` and `1e2` are all rates. It has to come to whole paisa and is never rounded, so `40.500` is accepted and `40.125` is refused.
+
 If a reply is lost, ask for `RECEIPT` or `CLOCK` before you send `EXTRA` or `PULSES` again, or they may count twice.
 
 | Reason | Meaning |

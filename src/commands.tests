@@ -21,6 +21,24 @@ fn meter_after(lines: [Str]) -> Meter {
   meter
 }
 
+test "every command refuses an argument that's left over, as a bad argument" {
+  command = each(
+    "TARIFF",
+    "CALIBRATION 900",
+    "CLOCK 2027-01-07T12:00",
+    "PULSES 0",
+    "HIRE",
+    "PAUSE",
+    "RESUME",
+    "EXTRA toll 5",
+    "END",
+    "FARE",
+    "RECEIPT",
+  )
+  var meter = Meter()
+  expect meter.send("{command} more") == "ERR bad_argument"
+}
+
 // ## The wheel and the clock
 
 test "the calibration can be read and set" {
@@ -31,9 +49,15 @@ test "the calibration can be read and set" {
   expect meter.send("CALIBRATION") == "OK {pulses}"
 }
 
+test "a whole number may have leading zeros, and words may have spaces and tabs around them" {
+  var meter = meter_after([" \tCALIBRATION \t 0900 "])
+  expect meter.send("CALIBRATION") == "OK 900"
+}
+
 test "a bad calibration is refused" {
   var meter = Meter()
-  pulses = each("0", "499", "1000001", "-600", "600.5", "600 600", "99999999999999999999")
+  pulses =
+    each("0", "499", "1000001", "-600", "600.5", "600 600", "+900", "9e2", "99999999999999999999")
   expect meter.send("CALIBRATION {pulses}") == "ERR bad_argument"
 }
 
@@ -43,6 +67,11 @@ test "the clock can be set, and moves with the pulses" {
   expect meter.send("CLOCK 2028-02-28T23:59") == "OK"
   expect meter.send("PULSES 0 40x60 35") == "OK implausible_seconds=0"
   expect meter.send("CLOCK") == "OK 2028-02-29T00:00:02"
+}
+
+test "the clock can be set back, as far as 1970" {
+  var meter = meter_after(["CLOCK 1970-01-01T00:00"])
+  expect meter.send("CLOCK") == "OK 1970-01-01T00:00:00"
 }
 
 test "a bad time is refused" {
@@ -68,7 +97,21 @@ test "a second that would be faster than 200 km/h is implausible" {
 
 test "bad pulses are refused, and so is more than a day of them" {
   var meter = Meter()
-  runs = each("", "-1", "1.5", "x5", "5x", "5x0", "5x2x2", "5 five", "0x86401", "0x86400 0")
+  runs = each(
+    "",
+    "-1",
+    "1.5",
+    "x5",
+    "5x",
+    "5x0",
+    "5x2x2",
+    "5 five",
+    "0x86401",
+    "0x86400 0",
+    "+5",
+    "5x+2",
+    "72057594037927937",
+  )
   expect meter.send("PULSES {runs}") == "ERR bad_argument"
 }
 
@@ -89,6 +132,48 @@ test "a tariff's fields may come in any order, and its rates may have paisa" {
   expect meter.send("TARIFF") == "OK flag_fall=0 slow_kmh=12 per_km=42.75 per_minute=3.20"
 }
 
+test "a rate is any decimal number that comes to whole paisa" {
+  (written, shown) = each(
+    ("0", "0.00"),
+    ("040", "40.00"),
+    ("40.", "40.00"),
+    (".5", "0.50"),
+    ("40.500", "40.50"),
+    ("+40", "40.00"),
+    ("-0", "0.00"),
+    ("1e2", "100.00"),
+    ("1E+5", "100000.00"),
+    ("1e-2", "0.01"),
+  )
+  var meter = meter_after(["TARIFF flag_fall=0 slow_kmh=1 per_km={written} per_minute={written}"])
+  expect meter.send("TARIFF") == "OK flag_fall=0 slow_kmh=1 per_km={shown} per_minute={shown}"
+}
+
+test "any other rate is refused, and is never rounded" {
+  field = each("per_km=40", "per_minute=6", "night_per_km=50", "night_per_minute=9")
+  rate = each(
+    ".",
+    "e2",
+    "1e",
+    "1e-3",
+    "0.001",
+    "-0.01",
+    "1e6",
+    "1e999",
+    "1e0002",
+    "++4",
+    "1,000",
+    "1_000",
+    "0x10",
+    "inf",
+    "nan",
+    "۴۰",
+  )
+  var meter = Meter()
+  expect meter.send(night_tariff.replace(" {field}", " {field.cut('=').0}={rate}"))
+    == "ERR bad_argument"
+}
+
 test "a bad tariff is refused" {
   (good, bad) = each(
     (" per_km=40", ""),
@@ -101,6 +186,8 @@ test "a bad tariff is refused" {
     ("per_km=40", "per_km=40 per_mile=64"),
     ("flag_fall=100", "flag_fall=99.50"),
     ("flag_fall=100", "flag_fall=100001"),
+    ("flag_fall=100", "flag_fall=1e2"),
+    ("slow_kmh=10", "slow_kmh=+10"),
     ("slow_kmh=10", "slow_kmh=0"),
     ("slow_kmh=10", "slow_kmh=201"),
   )
@@ -215,9 +302,16 @@ test "an extra is added to an open ride, even a paused one, and to no other" {
   expect meter.fare() == 100
 }
 
+test "an extra's name may have 64 letters, digits, dashes and underscores" {
+  name = "azAZ09-_".repeat(8)
+  var meter = meter_after([day_tariff, "HIRE", "EXTRA {name} 0"])
+  expect meter.send("RECEIPT").ends_with("\nitem=extra name={name} rupees=0")
+}
+
 test "a bad extra is refused" {
   var meter = meter_after([day_tariff, "HIRE"])
-  extra = each("toll", "toll -5", "toll 5.50", "toll 100001", "a=b 5", "{"a".repeat(65)} 5")
+  extra =
+    each("toll", "toll -5", "toll 5.50", "toll +5", "toll 100001", "a=b 5", "{"a".repeat(65)} 5")
   expect meter.send("EXTRA {extra}") == "ERR bad_argument"
 }
 
@@ -240,6 +334,8 @@ test "a night needs its hours and both of its rates" {
     ("-06:00", ""),
     ("06:00", "22:00"),
     ("06:00", "24:00"),
+    ("22:00", "24:00"),
+    ("06:00", "6:00"),
     ("06:00", "06:00:30"),
     ("06:00", "06:00-07:00"),
   )

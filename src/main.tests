@@ -24,9 +24,20 @@ test "connections share one meter, and a refusal leaves a connection open" {
 }
 
 test "a line that isn't a command closes the connection, and the lines after it aren't run" {
+  not_text: List<u8> = concat(["EXTRA ", [0xff], " 5"])
+  line = each(copy "HELLO".bytes, copy "".bytes, copy "fare".bytes, not_text)
   with_server(() => {
-    reply = write_bytes("stranger", "HELLO\nCALIBRATION 4000\n", 1s)
+    reply = write_bytes("stranger", concat([line, "\nCALIBRATION 4000\n"]), 1s)
     expect reply.bytes() == "ERR unknown_command\n"
+    expect reply.is_closed()
+    expect send("app", "CALIBRATION") == "OK 3600"
+  })
+}
+
+test "a web page's request is closed with no reply, and its body isn't run" {
+  with_server(() => {
+    reply = write_bytes("browser", "POST / HTTP/1.1\r\n\r\nCALIBRATION 4000\n", 1s)
+    expect reply.bytes() == ""
     expect reply.is_closed()
     expect send("app", "CALIBRATION") == "OK 3600"
   })
