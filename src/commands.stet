@@ -64,6 +64,7 @@ fn count_pulses(edit meter: Meter, runs: [Run]) -> Text {
 
   var implausible_seconds = 0
   for at, run in runs {
+    // The runs so far have done what their seconds would do in one stream.
     invariant tally.has_passed(old meter, tally.stream_of(runs[..at]), meter)
 
     spec so_far = meter
