@@ -22,11 +22,13 @@ SPEC.md is a short brief. These are the choices that its owner might want otherw
 1. I never pay for both time and distance for the same moment: it's time in slow traffic, and
    distance otherwise.
 2. The items on my receipt are whole rupees, and they add up to my fare.
-3. My fare is the same however often the app asked for it.
+3. My fare is the same however often the app asked for it, and however the pulses were split
+   into lines.
 4. Nobody can change the tariff, the wheel calibration or the clock while my ride is open.
 5. I pay nothing for implausible pulses or for a pause, and my fare is final once my ride has ended.
 6. I pay night rates only for the part of my ride that was at night.
 7. Rounding never costs me anything, and the fare on the meter never goes down during a ride.
+8. A request that's refused changes nothing.
 
 ## Other rules
 - A ride stays open when the app disconnects, and any connection can end it.

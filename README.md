@@ -86,18 +86,25 @@ If a reply is lost, ask for `RECEIPT` or `CLOCK` before you send `EXTRA` or `PUL
 | `server_full` | There's no room for the connection, which is closed. |
 
 ## What's proved
-- No second is charged for both time and distance. Each is charged as the table above says, so pauses and implausible pulses are free.
-- A receipt's items add up to the fare, and none is negative.
-- The tariff and the calibration can't change while a ride is open, and the clock can't be set.
+The proofs begin with a command that has been parsed, and end with the meter's numbers and the receipt's list of items.
+
+- No second is charged for both time and distance. Each is counted as the table above says, so pauses and implausible pulses are free.
 - A second is counted toward the night's items only in the tariff's night hours, and toward the day's only outside them.
-- A distance or time charge is never more than the exact price at its rate, and is less than a rupee below it.
-- An open ride's fare never goes down, and an extra adds exactly its amount. An ended ride doesn't change until the next one replaces it.
+- The fare is the flag fall, the extras, the day's distance and time at the day rates, and the night's at the night rates. Each of those four is never more than its exact price, and is less than a rupee below it.
+- A receipt's items add up to the fare, and none is negative. A distance or time item has the ride's own meters or seconds and the tariff's rate for its period. The flag fall comes first, and the extras come last, in order.
+- The same seconds of pulses leave the same meter, and so the same receipt, however they're split into runs and lines, as long as each line is accepted.
+- The tariff and the calibration can't change while a ride is open, and the clock can't be set.
+- A ride starts at the flag fall. `PAUSE`, `RESUME` and `END` leave its fare alone, and an extra adds exactly its amount.
+- An open ride's fare never goes down. An ended ride doesn't change until the next `HIRE` replaces it.
+- A well-formed command is accepted unless there's no tariff to hire with, a ride is or isn't open as it needs, or it would pass the limit on extras, on a ride's length or on the clock.
+- A refused command changes nothing. For `PULSES`, that's proved only of the run that was refused: undoing the line's earlier runs is only tested.
 - No sum of money overflows.
 
 Polling can't change a fare, because the compiler gives `FARE` and `RECEIPT` a meter that they can only read.
 
 ## What's only tested
-- Reading requests, calling the right rule for each, and printing replies and receipts, including the meters and the count of implausible seconds.
-- That the day's items are priced at the day rates, and the night's at the night rates. Generated rides are compared with a plain model, item by item.
-- That a receipt is the same however the pulses were split into lines, and that a refused line of pulses changes nothing.
-- Connections, clients that act at the same time, and shutting down.
+- Reading requests, including how numbers may be written, and printing replies and receipts. That includes which reason a refusal gives, and the count in the reply to `PULSES`. Generated rides, with various nights or none, are compared with a plain model, reply by reply, both directly and through the server.
+- That the server keeps an accepted command's changes, and drops the whole of a line of pulses that's refused partway.
+- Connections: overlong and unfinished lines, the silent hour, the 30 seconds for a line, a full server, clients that act at the same time, and shutting down.
+
+That a ride's number stays within 2^56 is checked at run time.
