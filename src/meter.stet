@@ -44,7 +44,11 @@ pub type Meter {
 
 pub fn Meter.new() -> Meter { Meter {} }
 
-pub fn Meter.has_open_ride(self) -> Bool { @ride is some(latest) and latest.is_open() }
+pub fn Meter.has_open_ride(self) -> Bool {
+  claim result == (@ride?.status == :hired or @ride?.status == :paused)
+
+  @ride is some(latest) and latest.is_open()
+}
 
 // The fare of the open ride, or else of the last one.
 pub spec fn Meter.shown_fare(self) -> Int {

@@ -45,7 +45,12 @@ pub fn Ride.new(
   Ride { number, tariff, calibration, started }
 }
 
-pub fn Ride.is_open(self) -> Bool { @status is not :ended }
+pub fn Ride.is_open(self) -> Bool {
+  // Many claims rely on this. A paused ride is open too, so it keeps the settings locked.
+  claim result == (@status is :hired | :paused)
+
+  @status is not :ended
+}
 
 // In whole rupees.
 pub fn Ride.fare(self) -> Int {
