@@ -114,6 +114,9 @@ pub fn Ride.count_pulses(edit self, run: Run) {
   for done in 0..run.seconds {
     invariant tally.has_counted(old self, tally.steady(run.pulses, done), self)
 
+    // The proof is much quicker when it takes the fare one second at a time.
+    invariant @fare() >= old @fare()
+
     @count_second(run.pulses)
   }
 }
@@ -125,6 +128,7 @@ fn Ride.count_second(edit self, pulses: Size) {
   spec is_night = (old @tariff).is_night(old @started + old @seconds)
   claim if is_night { @day == old @day } else { @night == old @night }
   claim tally.of(self) == tally.after_second(old self, tally.of(old self), pulses)
+  claim @fare() >= old @fare()
 
   edit period = if @tariff.is_night(@started + @seconds) { @night } else { @day }
   if not wheel.is_plausible(pulses, @calibration) {
