@@ -94,7 +94,8 @@ The proofs begin with a command that has been parsed, and end with the meter's n
 - A receipt's items add up to the fare, and none is negative. A distance or time item has the ride's own meters or seconds and the tariff's rate for its period. The flag fall comes first, and the extras come last, in order.
 - The same seconds of pulses leave the same meter, and so the same receipt, however they're split into runs and lines, as long as each line is accepted.
 - The tariff and the calibration can't change while a ride is open, and the clock can't be set.
-- A ride starts at the flag fall. `PAUSE`, `RESUME` and `END` leave its fare alone, and an extra adds exactly its amount.
+- A ride starts at the flag fall. `PAUSE`, `RESUME` and `END` leave its fare alone, and an extra adds exactly its amount, under its own name.
+- Each setting changes only by its own command, and the clock with the pulses too. Only `HIRE`, `PAUSE`, `RESUME` and `END` change a ride's status, and only `EXTRA` changes an open ride's extras.
 - An open ride's fare never goes down. An ended ride doesn't change until the next `HIRE` replaces it.
 - A well-formed command is accepted unless there's no tariff to hire with, a ride is or isn't open as it needs, or it would pass the limit on extras, on a ride's length or on the clock.
 - A refused command changes nothing. For `PULSES`, that's proved only of the run that was refused: undoing the line's earlier runs is only tested.

@@ -23,6 +23,7 @@ pub fn answer(meter: Meter, query: Query) -> Text {
 pub fn run(edit meter: Meter, command: Command) -> Text {
   claim succeeds == is_allowed(old meter, command)
   claim if succeeds { is_carried_out(old meter, command, meter) }
+  claim leaves_the_rest(old meter, command, meter)
   claim if fails and command is not :pulses(_) { meter == old meter }
 
   // The rest hold for any command, even one that's added later and replaces the whole meter, which
@@ -157,11 +158,23 @@ spec fn is_carried_out(before: Meter, command: Command, after: Meter) -> Bool {
     :hire => after.ride is some(hired)
       and hired.status is :hired
       and hired.seconds == 0
+      and hired.extras.size == 0
       and before.tariff?.flag_fall == hired.fare()
     :pause => after.ride?.status == :paused and is_free
     :resume => after.ride?.status == :hired and is_free
-    :add_extra(extra) =>
-      has_same_counts and after.shown_fare() == before.shown_fare() + extra.rupees
+    :add_extra(extra) => has_same_counts
+      and after.shown_fare() == before.shown_fare() + extra.rupees
+      and before.ride is some(without)
+      and after.ride?.extras == without.extras + [extra]
     :end => after.ride?.status == :ended and is_free
   }
+}
+
+// Each of these parts of the meter is changed only by the commands that are named beside it.
+spec fn leaves_the_rest(before: Meter, command: Command, after: Meter) -> Bool {
+  (after.tariff == before.tariff or command is :load_tariff(_))
+    and (after.calibration == before.calibration or command is :calibrate(_))
+    and (after.now == before.now or command is :set_clock(_) | :pulses(_))
+    and (after.ride?.status == before.ride?.status or command is :hire | :pause | :resume | :end)
+    and (after.ride?.extras == before.ride?.extras or command is :hire | :add_extra(_))
 }
