@@ -13,6 +13,9 @@ SPEC.md is a short brief. These are the choices that its owner might want otherw
   than 200 km/h. That second is free and is reported, and the ride goes on. A sudden change of speed
   isn't suspect, so that a developer needn't simulate acceleration.
 - **What is a whole-number item?** Whole rupees, rounded down, in the passenger's favor.
+- **Must the source of pulses read its replies?** Yes. If it closes without reading, the connection
+  is reset and the lines not yet run are lost, with no warning: of 3,600 lines, 819 were counted.
+  For a source that can only write, the protocol would need pulses that get no reply.
 - **Is the tariff an official one?** No tariff is built in. The one in README.md is made up.
 - **Should a rate be written as strictly as a whole number?** It isn't: `+40` and `1e2` are rates,
   though `CALIBRATION +900` is refused. Each is read at its exact value, and refusing them could
@@ -33,6 +36,8 @@ SPEC.md is a short brief. These are the choices that its owner might want otherw
 ## Other rules
 - A ride stays open when the app disconnects, and any connection can end it.
 - A connection that is silent for an hour, or takes 30 seconds over one line, is closed with no reply.
+- A client that leaves its replies unread is held up once they fill the network's buffers, and is
+  cut off a minute later.
 - Commands are in capitals. An empty line is an unknown command, and an unfinished one isn't run.
 - Any number of spaces and tabs may surround a word. A line that isn't UTF-8 is an unknown command.
 - A connection that begins as HTTP or TLS does is closed with no reply.

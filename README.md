@@ -70,6 +70,8 @@ The flag fall and extras are whole rupees, and rates may have paisa. Each is fro
 
 A whole number is written in digits alone, so `+900` and `9e2` are refused. A rate is a decimal number, which may also have a sign, an exponent of up to three digits, and a point with digits on only one side: `40`, `42.75`, `40.`, `.5`, `+40`, `-0` and `1e2` are all rates. It has to come to whole paisa and is never rounded, so `40.500` is accepted and `40.125` is refused.
 
+**Read every reply before you close the connection,** even to `PULSES`. Otherwise lines that you've sent may never be run, and the fare comes out too low. So to replay a file, use a client that reads, and not `cat ride.txt > /dev/tcp/…`.
+
 If a reply is lost, ask for `RECEIPT` or `CLOCK` before you send `EXTRA` or `PULSES` again, or they may count twice.
 
 | Reason | Meaning |
@@ -106,6 +108,6 @@ Polling can't change a fare, because the compiler gives `FARE` and `RECEIPT` a m
 ## What's only tested
 - Reading requests, including how numbers may be written, and printing replies and receipts. That includes which reason a refusal gives, and the count in the reply to `PULSES`. Generated rides, with various nights or none, are compared with a plain model, reply by reply, both directly and through the server.
 - That the server keeps an accepted command's changes, and drops the whole of a line of pulses that's refused partway.
-- Connections: overlong and unfinished lines, the silent hour, the 30 seconds for a line, a full server, clients that act at the same time, and shutting down.
+- Connections: overlong and unfinished lines, the silent hour, the 30 seconds for a line, a full server, many lines sent at once, clients that act at the same time, and shutting down.
 
 That a ride's number stays within 2^56 is checked at run time.

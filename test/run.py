@@ -78,6 +78,17 @@ def largest_ride():
     assert sum(rupees) == int(head["fare"])
 
 
+def replayed_ride():
+    """An hour's lines all count if they're sent at once, and the client then reads to the end."""
+    app = Client()
+    app.expect("TARIFF flag_fall=100 slow_kmh=10 per_km=40 per_minute=6")
+    app.expect("HIRE", "OK ride=1")
+    wheel = Client()
+    wheel.send("\n".join(["PULSES 40"] * 3600))
+    assert wheel.hang_up() == "OK implausible_seconds=0\n" * 3600
+    app.expect("END", "OK status=ended ride=1 fare=1700 seconds=3600 implausible_seconds=0")
+
+
 def full_server():
     """A client that there's no room for is told so. Its line isn't run, and the ride goes on."""
     app = Client()
@@ -132,4 +143,5 @@ def with_server(check, before_start=None):
 
 with_server(many_clients)
 with_server(largest_ride)
+with_server(replayed_ride)
 with_server(full_server, before_start=allow_few_files)
