@@ -47,6 +47,8 @@ Each second of a ride is treated by the first row that fits it:
 | is slower than `slow_kmh` | by time |
 | any other | by distance |
 
+A second's speed comes from its own pulses alone. So with a low calibration, a steady speed near `slow_kmh` is charged partly by time and partly by distance.
+
 Night rates apply from the night's first time up to, but not including, its second. Distance and time, by day and by night, are four items. Each is worked out from the whole ride's exact count, and rounded down to whole rupees. The fare is those, the flag fall and the extras.
 
 ## The protocol
@@ -58,7 +60,7 @@ A request is a line of words, ended by LF or CR LF. Its reply is one line, `OK �
 | `CALIBRATION n` | Sets the pulses per kilometer, from 500 to 1,000,000. It starts at 3,600. |
 | `CLOCK 2027-01-07T21:55:00` | Sets the local time. The seconds are optional. It starts at noon on 2027-01-01. |
 | `TARIFF`, `CALIBRATION`, `CLOCK` | Shows that setting. |
-| `PULSES run …` | Lets up to a day pass, in a ride or not. `40` is a second with 40 pulses, and `40x60` is 60 such seconds. The reply counts this line's implausible seconds. |
+| `PULSES run …` | Lets up to a day pass, in a ride or not. `40` is a second with 40 pulses, and `40x60` is 60 such seconds. A count over 2^56 is refused. The reply counts this line's implausible seconds. |
 | `HIRE` | Opens a ride, and gives its number. |
 | `PAUSE`, `RESUME` | Stops or restarts the charging. Either can be repeated. |
 | `EXTRA name rupees` | Adds an item to the open ride. A name has up to 64 ASCII letters, digits, `-` and `_`. |
@@ -72,7 +74,7 @@ A whole number is written in digits alone, so `+900` and `9e2` are refused. A ra
 
 **Read every reply before you close the connection,** even to `PULSES`. Otherwise lines that you've sent may never be run, and the fare comes out too low. So to replay a file, use a client that reads, and not `cat ride.txt > /dev/tcp/…`.
 
-If a reply is lost, ask for `RECEIPT` or `CLOCK` before you send `EXTRA` or `PULSES` again, or they may count twice.
+If a reply is lost, ask for `RECEIPT` or `CLOCK` before you send `EXTRA` or `PULSES` again, or they may count twice. Ask for `FARE` before you send `END` again, since it ends whichever ride is open.
 
 | Reason | Meaning |
 |-|-|

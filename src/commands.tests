@@ -240,6 +240,13 @@ test "the changeover speed needn't be a whole number of pulses" {
   expect meter.fare() == 100 + 6 + 3 * 40
 }
 
+test "each second's speed is judged alone, so a coarse wheel can make a steady crawl seem fast" {
+  // Both wheels give ten minutes at 9 km/h.
+  expect fare_after(["PULSES 9x600"]) == 100 + 10 * 6
+  coarse = meter_after([day_tariff, "CALIBRATION 1000", "HIRE", "PULSES" + " 2 3".repeat(300)])
+  expect coarse.fare() == 100 + 5 * 6 + 900 * 40 / 1_000
+}
+
 test "parts of a rupee are carried forward, and not charged until they make a whole one" {
   expect fare_after(["PULSES 0x9 89"]) == 100
   expect fare_after(["PULSES 0x9 45", "FARE", "PULSES 0 45"]) == 102
@@ -409,6 +416,11 @@ test "an open ride's receipt shows what has been used so far" {
     item=flag_fall rupees=100
     item=day_time seconds=1 per_minute=6.00 rupees=0
     """
+}
+
+test "a distance is priced by its pulses, and not by the receipt's rounded meters" {
+  var meter = meter_after([day_tariff.replace("40", "52.50"), "HIRE", "PULSES 69"])  // 19.17 m
+  expect meter.send("RECEIPT").ends_with("\nitem=day_distance meters=19 per_km=52.50 rupees=1")
 }
 
 // ## Limits
