@@ -90,7 +90,7 @@ If a reply is lost, ask for `RECEIPT` or `CLOCK` before you send `EXTRA` or `PUL
 | `server_full` | There's no room for the connection, which is closed. |
 
 ## What's proved
-The proofs begin with a command that has been parsed, and end with the meter's numbers and the receipt's list of items.
+The proofs begin with a command that has been parsed, and end with the meter's numbers and the receipt's list of items. Reading a request and printing its reply are only tested.
 
 - No second is charged for both time and distance. Each is counted as the table above says, so pauses and implausible pulses are free.
 - A second is counted toward the night's items only in the tariff's night hours, and toward the day's only outside them.
@@ -101,14 +101,18 @@ The proofs begin with a command that has been parsed, and end with the meter's n
 - A ride starts at the flag fall. `PAUSE`, `RESUME` and `END` leave its fare alone, and an extra adds exactly its amount, under its own name.
 - Each setting changes only by its own command, and the clock with the pulses too. Only `HIRE`, `PAUSE`, `RESUME` and `END` change a ride's status, and only `EXTRA` changes an open ride's extras.
 - An open ride's fare never goes down. An ended ride doesn't change until the next `HIRE` replaces it.
-- A well-formed command is accepted unless there's no tariff to hire with, a ride is or isn't open as it needs, or it would pass the limit on extras, on a ride's length or on the clock.
+- Once parsed, a command is refused exactly when:
+  - it's `HIRE` or changes a setting, and a ride is open
+  - it's `PAUSE`, `RESUME`, `EXTRA` or `END`, and no ride is open
+  - it's `HIRE`, and there's no tariff
+  - it would pass the limit on extras, on a ride's length or on the clock
 - A refused command changes nothing. For `PULSES`, that's proved only of the run that was refused: undoing the line's earlier runs is only tested.
 - No sum of money overflows.
 
 Polling can't change a fare, because the compiler gives `FARE` and `RECEIPT` a meter that they can only read.
 
 ## What's only tested
-- Reading requests, including how numbers may be written, and printing replies and receipts. That includes which reason a refusal gives, and the count in the reply to `PULSES`. Generated rides, with various nights or none, are compared with a plain model, reply by reply, both directly and through the server.
+- Reading requests, including how numbers may be written and the limit of a day for a line of pulses, and printing replies and receipts. That includes which reason a refusal gives, and the count in the reply to `PULSES`. Generated rides, with various nights or none, are compared with a plain model, reply by reply, both directly and through the server.
 - That the server keeps an accepted command's changes, and drops the whole of a line of pulses that's refused partway.
 - Connections: overlong and unfinished lines, the silent hour, the 30 seconds for a line, a full server, many lines sent at once, clients that act at the same time, and shutting down.
 
