@@ -16,11 +16,13 @@ pub fn answer(meter: Meter, query: Query) -> Text {
     :clock => "OK {clock.format(meter.now)}"
     :fare => fare_reply(meter)
     :receipt => receipt_reply(meter.ride else fail Refusal.no_ride)
+    :drive => drive_reply(meter)
   }
 }
 
-// If this fails, discard the meter, since the command may have been carried out in part.
-pub fn run(edit meter: Meter, command: Command) -> Text {
+// `at` is the real time, which the meter should have caught up with. If this fails, discard the
+// meter, since the command may have been carried out in part.
+pub fn run(edit meter: Meter, command: Command, at: MonotonicTime) -> Text {
   claim succeeds == is_allowed(old meter, command)
   claim if succeeds { is_carried_out(old meter, command, meter) }
   claim leaves_the_rest(old meter, command, meter)
@@ -54,6 +56,7 @@ pub fn run(edit meter: Meter, command: Command) -> Text {
       meter.set_ride_status(:ended)
       return fare_reply(meter)
     }
+    :drive(route) => meter.start_drive(route, at)
   }
 
   "OK"
@@ -81,6 +84,14 @@ fn count_pulses(edit meter: Meter, runs: [Run]) -> Text {
   }
 
   "OK implausible_seconds={implausible_seconds}"
+}
+
+fn drive_reply(meter: Meter) -> Text {
+  match meter.motion {
+    :driving(current) =>
+      "OK status=driving kmh={current.kmh()} pace={current.route.pace} seconds={current.seconds}"
+    :stopped(reason, seconds) => "OK status={reason.name} seconds={seconds}"
+  }
 }
 
 fn fare_reply(meter: Meter) -> Text {
@@ -141,6 +152,7 @@ spec fn is_allowed(meter: Meter, command: Command) -> Bool {
     :hire => not is_open and meter.tariff is not none
     :pause | :resume | :end => is_open
     :add_extra(_) => is_open and meter.ride is some(open) and open.extras.size < 100
+    :drive(_) => true
   }
 }
 
@@ -167,6 +179,7 @@ spec fn is_carried_out(before: Meter, command: Command, after: Meter) -> Bool {
       and before.ride is some(without)
       and after.ride?.extras == without.extras + [extra]
     :end => after.ride?.status == :ended and is_free
+    :drive(route) => after.motion is :driving(begun) and begun.route == route
   }
 }
 

@@ -1,17 +1,19 @@
 import ./model { Model, Script }
 
-// Handles a line as talk.stet does, but with no connection.
-fn Meter.send(edit self, line: Str) -> Text {
+// Handles a line as talk.stet does, but with no connection. `at` is the real time.
+fn Meter.send(edit self, line: Str, at: Duration = 0s) -> Text {
+  real_time = MonotonicTime.distant_past() + at
+  @catch_up(real_time)
   var draft = copy self
-  reply = respond(edit draft, line) catch refusal { return refusal.reply() }
+  reply = respond(edit draft, line, real_time) catch refusal { return refusal.reply() }
   self = draft
   reply
 }
 
-fn respond(edit meter: Meter, line: Str) -> Text {
+fn respond(edit meter: Meter, line: Str, at: MonotonicTime) -> Text {
   match protocol.parse(line) {
     :query(query) => answer(meter, query)
-    :command(command) => run(edit meter, command)
+    :command(command) => run(edit meter, command, at)
   }
 }
 
@@ -34,6 +36,8 @@ test "every command refuses an argument that's left over, as a bad argument" {
     "END",
     "FARE",
     "RECEIPT",
+    "DRIVE",
+    "DRIVE 40",
   )
   var meter = Meter()
   expect meter.send("{command} more") == "ERR bad_argument"
@@ -440,6 +444,73 @@ test "the dearest ride that the limits allow is charged exactly, and can still b
   expect meter.send("PULSES 0") == "ERR ride_too_long"
   expect meter.send("END")
     == "OK status=ended ride=1 fare=14409956000 seconds=2592000 implausible_seconds=0"
+}
+
+// ## Drives
+
+test "a drive needs no tariff, and each second falls due on the microsecond" {
+  var meter = Meter()
+  expect meter.send("DRIVE") == "OK status=parked seconds=0"
+  expect meter.send("DRIVE pace=3 40 0x2 1000", at: 10s) == "OK"
+  expect meter.send("DRIVE", at: 10s + 333_333us) == "OK status=driving kmh=40 pace=3 seconds=0"
+  expect meter.send("DRIVE", at: 10s + 333_334us) == "OK status=driving kmh=0 pace=3 seconds=1"
+  expect meter.send("DRIVE", at: 10s + 999_999us) == "OK status=driving kmh=0 pace=3 seconds=2"
+  expect meter.send("DRIVE", at: 11s) == "OK status=driving kmh=1000 pace=3 seconds=3"
+  expect meter.send("DRIVE", at: 11s + 333_334us) == "OK status=finished seconds=4"
+  expect meter.send("CLOCK", at: 1h) == "OK 2027-01-01T12:00:04"
+}
+
+test "a route may last a day, at the highest pace, speed and calibration" {
+  var meter = meter_after([day_tariff, "CALIBRATION 1000000", "HIRE", "DRIVE pace=3600 1000x86400"])
+  expect meter.send("DRIVE", at: 24s - 1us) == "OK status=driving kmh=1000 pace=3600 seconds=86399"
+  expect meter.send("FARE", at: 24s)
+    == "OK status=hired ride=1 fare=100 seconds=86400 implausible_seconds=86400"
+}
+
+test "a bad route is refused, and the drive goes on" {
+  route = each(
+    "1001",
+    "65536",
+    "-1",
+    "+40",
+    "4.5",
+    "40x",
+    "40x0",
+    "0x86401",
+    "0x86400 0",
+    "pace=2",
+    "pace= 40",
+    "pace=0 40",
+    "pace=3601 40",
+    "pace=+2 40",
+    "pace=2 pace=2 40",
+    "40 pace=2",
+  )
+  var meter = meter_after(["DRIVE 30x60"])
+  expect meter.send("DRIVE {route}", at: 1500ms) == "ERR bad_argument"
+  expect meter.send("DRIVE", at: 2s) == "OK status=driving kmh=30 pace=1 seconds=2"
+}
+
+test "a drive stops at a limit only when the second that would pass it falls due" {
+  var meter = meter_after([day_tariff, "CLOCK 9999-12-31T23:59:50", "HIRE", "DRIVE 0x60"])
+  expect meter.send("DRIVE", at: 10s - 1us) == "OK status=driving kmh=0 pace=1 seconds=9"
+  expect meter.send("DRIVE", at: 10s) == "OK status=clock_at_end seconds=9"
+  expect meter.send("FARE", at: 1h).starts_with("OK status=hired ride=1 fare=100 seconds=9 ")
+
+  meter = meter_after(["CLOCK 9999-12-31T23:59:50", "DRIVE 0x9"])
+  expect meter.send("DRIVE", at: 1h) == "OK status=finished seconds=9"
+}
+
+test "a drive that reaches both limits gives the first, or the clock's end if they tie" {
+  set_time_limit(120s)
+  (hired, reason) = each(("01T23:59:58", "ride_too_long"), ("01T23:59:59", "clock_at_end"))
+  var meter = meter_after([day_tariff, "CLOCK 9999-12-{hired}", "HIRE", "PULSES 0x86390"])
+  for _ in 0..29 {
+    expect meter.send("PULSES 0x86400") == "OK implausible_seconds=0"
+  }
+
+  expect meter.send("DRIVE 0x60") == "OK"
+  expect meter.send("DRIVE", at: 1h) == "OK status={reason} seconds=10"
 }
 
 // ## Generated rides

@@ -1,6 +1,8 @@
 // These tests run the real main on a simulated network and clock.
 import tasks
-import server/scenarios { checkpoint, close, send_sigterm, wait, write_bytes }
+import server/scenarios {
+  Checkpoint, checkpoint, close, move_clock, send_sigterm, wait, write_bytes,
+}
 import ./model { Model, Script }
 
 with scenarios
@@ -251,5 +253,79 @@ test "a line of pulses that races with a poll and with END is counted whole, or 
     }
 
     expect send("app", "FARE") == replies[2]
+  })
+}
+
+// ## Drives
+
+const night_tariff: Text = "{tariff} night=22:00-06:00 night_per_km=52.50 night_per_minute=9"
+
+// Loads `night_tariff`, sends the setup and starts a drive. Returns when that was.
+fn start_drive(setup: [Str], route: Str) -> Checkpoint {
+  expect send("wheel", night_tariff) == "OK"
+  for line in setup { expect send("wheel", line).starts_with("OK") }
+  start = checkpoint()
+  expect send("wheel", "DRIVE {route}") == "OK"
+  start
+}
+
+// Waits until this long after the start.
+fn wait_until(start: Checkpoint, time: Duration) {
+  wait(time - Duration.from_ms(checkpoint().at - start.at))
+}
+
+test "a drive goes on with nobody connected, and is the same if several clients ask all the while" {
+  client_count = each(0, 3)
+  with_server(() => {
+    start = start_drive(["CLOCK 2027-01-07T21:55", "HIRE"], "pace=600 40x180 0x120 60x180 900 950")
+    close("wheel")
+    _ = tasks.map_index(client_count, i => {
+      wait(31ms * i)
+      for _ in 0..6 {
+        expect send("app-{i}", "FARE").starts_with("OK status=hired ride=1 ")
+        expect send("app-{i}", "HIRE") == "ERR ride_open"
+      }
+    })
+
+    wait_until(start, 2s)
+    expect send("app", "DRIVE") == "OK status=finished seconds=482"
+    expect send("app", "FARE")
+      == "OK status=hired ride=1 fare=349 seconds=482 implausible_seconds=2"
+    expect send("app", "CLOCK") == "OK 2027-01-07T22:03:02"
+  })
+}
+
+test "the fraction of a pulse carries from second to second, and from leg to leg" {
+  var driven = ""
+  with_server(() => {
+    wait_until(start_drive(["CALIBRATION 637", "HIRE"], "pace=60 25 25 35"), 1s)
+    driven = send("app", "RECEIPT")
+  })
+
+  expect driven.ends_with("\nitem=day_distance meters=23 per_km=40.00 rupees=0")
+  with_server(() => {
+    _ = send("wheel", "{night_tariff}\nCALIBRATION 637\nHIRE\nPULSES 4 4 7")
+    expect send("app", "RECEIPT") == driven
+  })
+}
+
+test "a drive stops when a ride reaches 30 days, and the ride can still be ended" {
+  set_time_limit(120s)
+  with_server(() => {
+    setup = ["HIRE"] + List.filled(29, "PULSES 0x86400") + ["PULSES 0x86390"]
+    wait_until(start_drive(setup, "pace=60 0x60"), 2s)
+    expect send("app", "DRIVE") == "OK status=ride_too_long seconds=10"
+    expect send("app", "END")
+      == "OK status=ended ride=1 fare=302500 seconds=2592000 implausible_seconds=0"
+  })
+}
+
+test "changing the computer's date doesn't affect a drive" {
+  change = each(-24h, 24h)
+  with_server(() => {
+    wait_until(start_drive([], "40x600"), 1500ms)
+    move_clock(change)
+    wait(3s)
+    expect send("app", "DRIVE") == "OK status=driving kmh=40 pace=1 seconds=4"
   })
 }

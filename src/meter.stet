@@ -1,5 +1,6 @@
 // The meter, and what may be done to it when.
 import ./clock { LocalTime }
+import ./drive { Drive, Motion, Route, Stop }
 import ./refusal { Refusal }
 import ./ride { Extra, Ride, Status }
 import ./tally
@@ -11,6 +12,7 @@ pub type Meter {
   pub readonly calibration: Calibration = wheel.default_calibration,
   pub readonly now: LocalTime = clock.initial_time,
   pub readonly ride: Ride? = none,  // The open ride, or else the last one.
+  pub readonly motion: Motion = :stopped(:parked, 0),
 }
   // An open ride runs on the meter's tariff, calibration and clock.
   claim if @ride is some(open) and open.is_open() {
@@ -54,6 +56,8 @@ pub fn Meter.has_open_ride(self) -> Bool {
 pub spec fn Meter.shown_fare(self) -> Int {
   if @ride is some(latest) { latest.fare() } else { 0 }
 }
+
+pub fn Meter.is_driving(self) -> Bool { @motion is :driving(_) }
 
 fn Meter.check_no_open_ride(self) {
   if @has_open_ride() { fail Refusal.ride_open }
@@ -139,6 +143,8 @@ pub fn Meter.add_extra(edit self, extra: Extra) {
   latest.add_extra(extra)
 }
 
+// ## Time
+
 // Lets a run's seconds pass. Nothing else makes time pass for the meter.
 pub fn Meter.count_pulses(edit self, run: Run) {
   claim succeeds == old @has_time_for(run.seconds)
@@ -167,4 +173,32 @@ pub fn Meter.count_pulses(edit self, run: Run) {
 pub spec fn Meter.has_time_for(self, seconds: Int) -> Bool {
   @now + seconds <= 253_402_300_799
     and not (@ride is some(open) and open.is_open() and open.seconds + seconds > 30 * 86_400)
+}
+
+// ## Drives
+
+pub fn Meter.start_drive(edit self, route: Route, at: MonotonicTime) {
+  @motion = :driving(Drive(route, at))
+}
+
+// Counts each second of a drive that has fallen due by then.
+pub fn Meter.catch_up(edit self, at: MonotonicTime) {
+  :driving(so_far) = @motion else return
+  var current = copy so_far
+  due = current.seconds_due(at)
+  while current.seconds < due {
+    @count_pulses(Run { pulses: current.pulses(@calibration), seconds: 1 }) catch refusal {
+      reason: Stop = if refusal is :clock_at_end { :clock_at_end } else { :ride_too_long }
+      @motion = :stopped(reason, current.seconds)
+      return
+    }
+
+    current.pass_second(@calibration)
+  }
+
+  @motion = if current.is_finished() {
+    :stopped(:finished, current.seconds)
+  } else {
+    :driving(current)
+  }
 }

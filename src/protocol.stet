@@ -1,5 +1,6 @@
 // Parses a line into a request. README.md lists the commands.
 import ./clock { LocalTime }
+import ./drive { Kmh, Pace, Route, Speeds }
 import ./refusal { Refusal }
 import ./ride { Extra, ExtraName }
 import ./tariff { Fee, Night, Price, Rate, Rates, Tariff }
@@ -11,7 +12,7 @@ const max_seconds_per_request = clock.seconds_per_day
 // A query only reads the meter, and a command may change it.
 pub type Request = query(Query) | command(Command)
 
-pub type Query = tariff | calibration | clock | fare | receipt
+pub type Query = tariff | calibration | clock | fare | receipt | drive
 
 pub type Command =
   | load_tariff(Tariff)
@@ -23,6 +24,7 @@ pub type Command =
   | resume
   | add_extra(Extra)
   | end
+  | drive(Route)
 
 pub fn parse(line: [u8]) -> Request {
   text = line.utf8() else fail Refusal.unknown_command
@@ -43,6 +45,8 @@ pub fn parse(line: [u8]) -> Request {
     ["END"] => :command(:end)
     ["FARE"] => :query(:fare)
     ["RECEIPT"] => :query(:receipt)
+    ["DRIVE"] => :query(:drive)
+    ["DRIVE", ..] => :command(:drive(parse_route(words[1..])))
     [word, ..] if is_command(word) => fail Refusal.bad_argument
     else => fail Refusal.unknown_command
   }
@@ -50,7 +54,7 @@ pub fn parse(line: [u8]) -> Request {
 
 fn is_command(word: Str) -> Bool {
   word is "TARIFF" | "CALIBRATION" | "CLOCK" | "PULSES" | "HIRE" | "PAUSE" | "RESUME" | "EXTRA"
-    | "END" | "FARE" | "RECEIPT"
+    | "END" | "FARE" | "RECEIPT" | "DRIVE"
 }
 
 fn parse_number(word: Str) -> Int { word.parse_digits(10) else fail Refusal.bad_argument }
@@ -87,6 +91,29 @@ fn parse_run(word: Str) -> Run {
     pulses: Size.of(parse_number(pulses)) else fail Refusal.bad_argument,
     seconds: RunLength.of(parse_number(seconds else "1")) else fail Refusal.bad_argument,
   }
+}
+
+// ## Routes
+
+// The words are `[pace=N] leg …`.
+fn parse_route(words: [Str]) -> Route {
+  var rest = words, pace: Pace = 1
+  if rest.first()?.strip_prefix("pace=") is some(number) {
+    pace = Pace.of(parse_number(number)) else fail Refusal.bad_argument
+    rest = rest[1..]
+  }
+
+  Route { speeds: Frozen.of(parse_legs(rest)), pace }
+}
+
+// A leg is written like a run, with a speed in place of its pulses.
+fn parse_legs(words: [Str]) -> Speeds {
+  var speeds = List<Kmh>()
+  for leg in parse_runs(words) {
+    speeds.grow_by(leg.seconds, Kmh.of(leg.pulses) else fail Refusal.bad_argument)
+  }
+
+  Speeds.of(speeds) else fail Refusal.bad_argument
 }
 
 // ## Tariffs

@@ -34,10 +34,19 @@ pub fn handle_connection(edit connection: listener.Connection) {
 
 // A command edits a draft of the meter, which is dropped if the command is refused.
 fn respond(line: [u8]) -> Text {
-  match protocol.parse(line) {
+  request = protocol.parse(line)
+
+  // A drive's seconds are counted when a request needs them, in a change of their own, which a
+  // refusal doesn't undo. Nothing below waits, so no other request can come in between.
+  at = Clock.monotonic()
+  if shared_state.read(SharedMeter, meter => meter.is_driving()) {
+    shared_state.change(SharedMeter, (meter, _) => meter.catch_up(at))
+  }
+
+  match request {
     :query(query) => shared_state.read(SharedMeter, meter => commands.answer(meter, query))
     :command(command) =>
-      shared_state.change(SharedMeter, (meter, _) => commands.run(edit meter, command))
+      shared_state.change(SharedMeter, (meter, _) => commands.run(edit meter, command, at))
   }
 }
 

@@ -1,0 +1,62 @@
+// A route that the meter drives by itself: when each of its seconds falls due, and what pulses it
+// gives. Real time is a MonotonicTime, so the computer's date plays no part.
+import ./clock
+import ./wheel { Calibration }
+
+pub type Kmh = u16 where it <= 1_000
+
+// The speed in each of a route's seconds.
+pub type Speeds = List<Kmh> where 1 <= it.size <= clock.seconds_per_day
+
+// How many of the meter's seconds pass in a real one.
+pub type Pace = Int where 1 <= it <= 3_600
+
+// The speeds are frozen because every change to the meter copies it.
+pub data Route { speeds: Frozen<Speeds>, pace: Pace }
+
+// The drive that's going on, or else how the last one stopped.
+pub type Motion = driving(Drive) | stopped(reason: Stop, seconds: Size)
+
+pub type Stop = parked | finished | ride_too_long | clock_at_end
+
+const micros_per_second = 1_000_000
+
+// In these parts, a second's distance is the speed in km/h times the calibration.
+const parts_per_pulse = 3_600
+
+pub type Drive {
+  pub readonly route: Route,
+  pub readonly started: MonotonicTime,
+  pub readonly seconds: Size = 0,  // Those that have been counted.
+  pub readonly pulse_parts: Int where 0 <= it < parts_per_pulse = 0,  // The unfinished pulse.
+}
+
+pub fn Drive.new(route: Route, started: MonotonicTime) -> Drive { Drive { route, started } }
+
+// ## Time
+
+// How many seconds have fallen due by then, including those that have been counted.
+pub fn Drive.seconds_due(self, at: MonotonicTime) -> Int {
+  // The whole seconds are multiplied apart from the rest, so that nothing overflows.
+  elapsed = (at - @started).micros()
+  due = elapsed.floor_div(micros_per_second) * @route.pace
+    + elapsed.floor_mod(micros_per_second) * @route.pace / micros_per_second
+  min(due, @route.speeds.value.size)
+}
+
+pub fn Drive.is_finished(self) -> Bool { @seconds >= @route.speeds.value.size }
+
+// ## The second that's under way
+
+pub fn Drive.kmh(self) -> Int { @route.speeds.value[@seconds % @route.speeds.value.size] }
+
+pub fn Drive.pulses(self, calibration: Calibration) -> Size {
+  (@pulse_parts + @kmh() * calibration) / parts_per_pulse
+}
+
+pub fn Drive.pass_second(edit self, calibration: Calibration) {
+  require Size.of(@seconds + 1) is not none
+
+  @pulse_parts = (@pulse_parts + @kmh() * calibration) % parts_per_pulse
+  @seconds += 1
+}
