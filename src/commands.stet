@@ -43,6 +43,11 @@ pub fn run(edit meter: Meter, command: Command, at: MonotonicTime) -> Text {
     meter.ride == before
   }
 
+  // During a drive, no command moves the clock or changes the calibration.
+  claim if (old meter).motion is :driving(_) {
+    meter.now == old meter.now and meter.calibration == old meter.calibration
+  }
+
   match command {
     :load_tariff(tariff) => meter.load_tariff(tariff)
     :calibrate(calibration) => meter.calibrate(calibration)
@@ -57,6 +62,10 @@ pub fn run(edit meter: Meter, command: Command, at: MonotonicTime) -> Text {
       return fare_reply(meter)
     }
     :drive(route) => meter.start_drive(route, at)
+    :park => {
+      meter.park()
+      return drive_reply(meter)
+    }
   }
 
   "OK"
@@ -64,7 +73,7 @@ pub fn run(edit meter: Meter, command: Command, at: MonotonicTime) -> Text {
 
 fn count_pulses(edit meter: Meter, runs: [Run]) -> Text {
   claim if succeeds { tally.has_passed(old meter, tally.stream_of(runs), meter) }
-  claim succeeds == (old meter).has_time_for(runs.sum(run => run.seconds))
+  claim succeeds == is_time_allowed(old meter, runs)
 
   var implausible_seconds = 0
   for at, run in runs {
@@ -147,13 +156,20 @@ fn rate_fields(rates: Rates, prefix: Str) -> Text {
 spec fn is_allowed(meter: Meter, command: Command) -> Bool {
   is_open = meter.ride is some(latest) and latest.status is not :ended
   match command {
-    :load_tariff(_) | :calibrate(_) | :set_clock(_) => not is_open
-    :pulses(runs) => meter.has_time_for(runs.sum(run => run.seconds))
+    :load_tariff(_) => not is_open
+    :calibrate(_) | :set_clock(_) => not is_open and meter.motion is not :driving(_)
+    :pulses(runs) => is_time_allowed(meter, runs)
     :hire => not is_open and meter.tariff is not none
     :pause | :resume | :end => is_open
     :add_extra(_) => is_open and meter.ride is some(open) and open.extras.size < 100
-    :drive(_) => true
+    :drive(_) | :park => true
   }
+}
+
+// The parser never gives a line with no runs.
+spec fn is_time_allowed(meter: Meter, runs: [Run]) -> Bool {
+  (meter.motion is not :driving(_) or runs.size == 0)
+    and meter.has_time_for(runs.sum(run => run.seconds))
 }
 
 spec fn is_carried_out(before: Meter, command: Command, after: Meter) -> Bool {
@@ -180,6 +196,11 @@ spec fn is_carried_out(before: Meter, command: Command, after: Meter) -> Bool {
       and after.ride?.extras == without.extras + [extra]
     :end => after.ride?.status == :ended and is_free
     :drive(route) => after.motion is :driving(begun) and begun.route == route
+    :park => if before.motion is :driving(current) {
+      after.motion == :stopped(:parked, current.seconds)
+    } else {
+      after == before
+    }
   }
 }
 
@@ -190,4 +211,5 @@ spec fn leaves_the_rest(before: Meter, command: Command, after: Meter) -> Bool {
     and (after.now == before.now or command is :set_clock(_) | :pulses(_))
     and (after.ride?.status == before.ride?.status or command is :hire | :pause | :resume | :end)
     and (after.ride?.extras == before.ride?.extras or command is :hire | :add_extra(_))
+    and (after.motion == before.motion or command is :drive(_) | :park)
 }

@@ -38,6 +38,7 @@ test "every command refuses an argument that's left over, as a bad argument" {
     "RECEIPT",
     "DRIVE",
     "DRIVE 40",
+    "PARK",
   )
   var meter = Meter()
   expect meter.send("{command} more") == "ERR bad_argument"
@@ -511,6 +512,36 @@ test "a drive that reaches both limits gives the first, or the clock's end if th
 
   expect meter.send("DRIVE 0x60") == "OK"
   expect meter.send("DRIVE", at: 1h) == "OK status={reason} seconds=10"
+}
+
+test "PARK stops a drive, and then time passes only with PULSES" {
+  var meter = meter_after([day_tariff, "HIRE"])
+  expect meter.send("PARK") == "OK status=parked seconds=0"
+  expect meter.send("DRIVE 90x60") == "OK"
+  expect meter.send("PARK", at: 2900ms) == "OK status=parked seconds=2"
+  expect meter.send("PARK", at: 1h) == "OK status=parked seconds=2"
+  expect meter.send("PULSES 90", at: 1h) == "OK implausible_seconds=0"
+  expect meter.send("FARE", at: 2h)
+    == "OK status=hired ride=1 fare=103 seconds=3 implausible_seconds=0"
+  expect meter.send("DRIVE", at: 2h) == "OK status=parked seconds=2"
+}
+
+test "PULSES and the wheel's settings wait for a drive, and other reasons come first" {
+  setting = each("CALIBRATION 3000", "CLOCK 2027-01-07T10:00")
+  var meter = meter_after(["CLOCK 9999-12-31T23:59", "DRIVE 30x3"])
+  for line in [setting, "PULSES 1", "PULSES 0x86400"] {
+    expect meter.send(line) == "ERR driving"
+    expect meter.send("{line}x") == "ERR bad_argument"
+  }
+
+  expect meter.send(day_tariff) == "OK"
+  expect meter.send("HIRE") == "OK ride=1"
+  expect meter.send(setting) == "ERR ride_open"
+  expect meter.send("PULSES 1") == "ERR driving"
+  expect meter.send("END").starts_with("OK")
+  expect meter.send(setting, at: 3s - 1us) == "ERR driving"
+  expect meter.send(setting, at: 3s) == "OK"
+  expect meter.send("PARK", at: 3s) == "OK status=finished seconds=3"
 }
 
 // ## Generated rides

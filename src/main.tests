@@ -295,6 +295,26 @@ test "a drive goes on with nobody connected, and is the same if several clients 
   })
 }
 
+test "the app pauses, ends and hires during a drive, and each request splits its seconds" {
+  with_server(() => {
+    start = start_drive(["HIRE"], "90x60")
+    wait_until(start, 3500ms)
+    expect send("app", "DRIVE") == "OK status=driving kmh=90 pace=1 seconds=3"
+    expect send("app", "PAUSE") == "OK"
+    wait_until(start, 5500ms)
+    expect send("app", "RESUME") == "OK"
+    wait_until(start, 7500ms)
+    expect send("app", "END") == "OK status=ended ride=1 fare=105 seconds=7 implausible_seconds=0"
+    expect send("app", "RECEIPT").contains(" paused_seconds=2 ")
+    wait_until(start, 9500ms)
+    expect send("app", "HIRE") == "OK ride=2"
+    wait_until(start, 10500ms)
+    expect send("app", "PARK") == "OK status=parked seconds=10"
+    wait_until(start, 12500ms)
+    expect send("app", "FARE") == "OK status=hired ride=2 fare=101 seconds=1 implausible_seconds=0"
+  })
+}
+
 test "the fraction of a pulse carries from second to second, and from leg to leg" {
   var driven = ""
   with_server(() => {

@@ -24,6 +24,10 @@ pub type Meter {
   claim every method {
     if old @has_open_ride() { @tariff == old @tariff and @calibration == old @calibration }
   }
+  // No method changes the calibration during a drive.
+  claim every method {
+    if old @is_driving() { @calibration == old @calibration }
+  }
   // An open ride is never replaced, and its fare never goes down.
   claim every method {
     if old @ride is some(before) and before.is_open() {
@@ -63,6 +67,10 @@ fn Meter.check_no_open_ride(self) {
   if @has_open_ride() { fail Refusal.ride_open }
 }
 
+fn Meter.check_not_driving(self) {
+  if @is_driving() { fail Refusal.driving }
+}
+
 // ## Settings
 
 pub fn Meter.load_tariff(edit self, tariff: Tariff) {
@@ -73,16 +81,20 @@ pub fn Meter.load_tariff(edit self, tariff: Tariff) {
 }
 
 pub fn Meter.calibrate(edit self, calibration: Calibration) {
-  claim if old @has_open_ride() { fails } else { succeeds and @calibration == calibration }
+  claim fails == (old @has_open_ride() or old @is_driving())
+  claim if succeeds { @calibration == calibration }
 
   @check_no_open_ride()
+  @check_not_driving()
   @calibration = calibration
 }
 
 pub fn Meter.set_clock(edit self, now: LocalTime) {
-  claim if old @has_open_ride() { fails and @now == old @now } else { succeeds and @now == now }
+  claim fails == (old @has_open_ride() or old @is_driving())
+  claim @now == if succeeds { now } else { old @now }
 
   @check_no_open_ride()
+  @check_not_driving()
   @now = now
 }
 
@@ -145,8 +157,19 @@ pub fn Meter.add_extra(edit self, extra: Extra) {
 
 // ## Time
 
-// Lets a run's seconds pass. Nothing else makes time pass for the meter.
+// Counts pulses that come from a client.
 pub fn Meter.count_pulses(edit self, run: Run) {
+  claim succeeds == (not old @is_driving() and old @has_time_for(run.seconds))
+  claim if succeeds {
+    tally.has_passed(old self, tally.steady(run.pulses, run.seconds), self)
+  }
+
+  @check_not_driving()
+  @pass_time(run)
+}
+
+// Lets a run's seconds pass. Nothing else makes time pass for the meter.
+fn Meter.pass_time(edit self, run: Run) {
   claim succeeds == old @has_time_for(run.seconds)
   claim if succeeds { @now == old @now + run.seconds }
   claim if succeeds {
@@ -181,13 +204,17 @@ pub fn Meter.start_drive(edit self, route: Route, at: MonotonicTime) {
   @motion = :driving(Drive(route, at))
 }
 
+pub fn Meter.park(edit self) {
+  if @motion is :driving(current) { @motion = :stopped(:parked, current.seconds) }
+}
+
 // Counts each second of a drive that has fallen due by then.
 pub fn Meter.catch_up(edit self, at: MonotonicTime) {
   :driving(so_far) = @motion else return
   var current = copy so_far
   due = current.seconds_due(at)
   while current.seconds < due {
-    @count_pulses(Run { pulses: current.pulses(@calibration), seconds: 1 }) catch refusal {
+    @pass_time(Run { pulses: current.pulses(@calibration), seconds: 1 }) catch refusal {
       reason: Stop = if refusal is :clock_at_end { :clock_at_end } else { :ride_too_long }
       @motion = :stopped(reason, current.seconds)
       return

@@ -25,6 +25,7 @@ pub type Command =
   | add_extra(Extra)
   | end
   | drive(Route)
+  | park
 
 pub fn parse(line: [u8]) -> Request {
   text = line.utf8() else fail Refusal.unknown_command
@@ -47,6 +48,7 @@ pub fn parse(line: [u8]) -> Request {
     ["RECEIPT"] => :query(:receipt)
     ["DRIVE"] => :query(:drive)
     ["DRIVE", ..] => :command(:drive(parse_route(words[1..])))
+    ["PARK"] => :command(:park)
     [word, ..] if is_command(word) => fail Refusal.bad_argument
     else => fail Refusal.unknown_command
   }
@@ -54,7 +56,7 @@ pub fn parse(line: [u8]) -> Request {
 
 fn is_command(word: Str) -> Bool {
   word is "TARIFF" | "CALIBRATION" | "CLOCK" | "PULSES" | "HIRE" | "PAUSE" | "RESUME" | "EXTRA"
-    | "END" | "FARE" | "RECEIPT" | "DRIVE"
+    | "END" | "FARE" | "RECEIPT" | "DRIVE" | "PARK"
 }
 
 fn parse_number(word: Str) -> Int { word.parse_digits(10) else fail Refusal.bad_argument }

@@ -5,6 +5,7 @@ pub type Refusal =
   | no_tariff
   | no_ride
   | ride_open      // That has to wait until the ride has ended.
+  | driving        // That has to wait until the drive has stopped.
   | ride_too_long  // The pulses would take the ride past 30 days.
   | too_many_extras
   | clock_at_end  // The pulses would take the clock past the year 9999.
