@@ -5,7 +5,9 @@ import time
 pub const seconds_per_day = 86_400
 
 // Seconds since 1970 began, up to the end of the year 9999.
-pub type LocalTime = Int where 0 <= it <= 253_402_300_799
+pub type LocalTime = Int where 0 <= it <= last_time
+
+pub const last_time = 253_402_300_799
 
 pub type MinuteOfDay = Int where 0 <= it < 24 * 60
 

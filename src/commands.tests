@@ -486,6 +486,9 @@ test "a bad route is refused, and the drive goes on" {
     "pace=+2 40",
     "pace=2 pace=2 40",
     "40 pace=2",
+    "pace=2 repeat",
+    "repeat repeat 40",
+    "40 repeat",
   )
   var meter = meter_after(["DRIVE 30x60"])
   expect meter.send("DRIVE {route}", at: 1500ms) == "ERR bad_argument"
@@ -542,6 +545,24 @@ test "PULSES and the wheel's settings wait for a drive, and other reasons come f
   expect meter.send(setting, at: 3s - 1us) == "ERR driving"
   expect meter.send(setting, at: 3s) == "OK"
   expect meter.send("PARK", at: 3s) == "OK status=finished seconds=3"
+}
+
+test "the fraction of a pulse carries across repeats, and through the laps before a ride" {
+  // A lap gives 15 pulses and 145 parts in 3,600 of another, so every 25th or so has one more.
+  laps_before = each(0, 1, 23, 24, 3_599, 3_624, 1_000_000_024)
+  var meter = meter_after([day_tariff, "CALIBRATION 637", "DRIVE repeat 25 25 35"])
+  expect meter.send("HIRE", at: 3s * laps_before) == "OK ride=1"
+  pulses = (laps_before + 1) * 85 * 637 / 3_600 - laps_before * 85 * 637 / 3_600
+  expect meter.send("RECEIPT", at: 3s * (laps_before + 1))
+    .contains("\nitem=day_distance meters={pulses * 1_000 / 637} ")
+}
+
+test "after any silence, a repeating drive is where it should be, or at the clock's end" {
+  var meter = meter_after(["CALIBRATION 999999", "DRIVE pace=3600 repeat 1000x86398 7"])
+  expect meter.send("DRIVE", at: 86_399s * 100 - 1us)
+    == "OK status=driving kmh=7 pace=3600 seconds={86_399 * 360_000 - 1}"
+  expect meter.send("DRIVE", at: 24h * 365 * 1_000) == "OK status=clock_at_end seconds=251603495999"
+  expect meter.send("CLOCK", at: 24h * 365 * 1_000) == "OK 9999-12-31T23:59:59"
 }
 
 // ## Generated rides

@@ -12,7 +12,7 @@ pub type Speeds = List<Kmh> where 1 <= it.size <= clock.seconds_per_day
 pub type Pace = Int where 1 <= it <= 3_600
 
 // The speeds are frozen because every change to the meter copies it.
-pub data Route { speeds: Frozen<Speeds>, pace: Pace }
+pub data Route { speeds: Frozen<Speeds>, pace: Pace, repeats: Bool }
 
 // The drive that's going on, or else how the last one stopped.
 pub type Motion = driving(Drive) | stopped(reason: Stop, seconds: Size)
@@ -41,14 +41,17 @@ pub fn Drive.seconds_due(self, at: MonotonicTime) -> Int {
   elapsed = (at - @started).micros()
   due = elapsed.floor_div(micros_per_second) * @route.pace
     + elapsed.floor_mod(micros_per_second) * @route.pace / micros_per_second
-  min(due, @route.speeds.value.size)
+  if @route.repeats { due } else { min(due, @lap_seconds()) }
 }
 
-pub fn Drive.is_finished(self) -> Bool { @seconds >= @route.speeds.value.size }
+pub fn Drive.is_finished(self) -> Bool { not @route.repeats and @seconds >= @lap_seconds() }
+
+// A lap is the whole route, from any of its seconds around to the same one.
+fn Drive.lap_seconds(self) -> Int { @route.speeds.value.size }
 
 // ## The second that's under way
 
-pub fn Drive.kmh(self) -> Int { @route.speeds.value[@seconds % @route.speeds.value.size] }
+pub fn Drive.kmh(self) -> Int { @route.speeds.value[@seconds % @lap_seconds()] }
 
 pub fn Drive.pulses(self, calibration: Calibration) -> Size {
   (@pulse_parts + @kmh() * calibration) / parts_per_pulse
@@ -59,4 +62,21 @@ pub fn Drive.pass_second(edit self, calibration: Calibration) {
 
   @pulse_parts = (@pulse_parts + @kmh() * calibration) % parts_per_pulse
   @seconds += 1
+}
+
+// ## Skipping
+
+// Passes as many whole laps as fit in that many seconds, all at once. Returns how long they took.
+pub fn Drive.skip_laps(edit self, within_seconds: Int, calibration: Calibration) -> Size {
+  require Size.of(@seconds + within_seconds) is not none
+
+  laps = within_seconds / @lap_seconds()
+  if laps <= 0 { return 0 }
+
+  // Whole pulses are dropped before multiplying, so that nothing overflows.
+  lap_parts = @route.speeds.value.sum(kmh => Int(kmh)) * calibration % parts_per_pulse
+  @pulse_parts = (@pulse_parts + laps % parts_per_pulse * lap_parts) % parts_per_pulse
+  skipped = laps * @lap_seconds()
+  @seconds += skipped
+  skipped
 }

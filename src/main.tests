@@ -329,6 +329,36 @@ test "the fraction of a pulse carries from second to second, and from leg to leg
   })
 }
 
+test "a repeating drive outlasts refused requests and a new tariff" {
+  with_server(() => {
+    start = start_drive([], "repeat 30x2 0")
+    for request in ["PULSES 1", "CALIBRATION 3000", "CLOCK 2027-01-07T10:00"] {
+      expect send("app", request) == "ERR driving"
+    }
+
+    expect send("app", tariff) == "OK"
+    expect send("app", "HIRE") == "OK ride=1"
+    expect send("app", "CALIBRATION 3000") == "ERR ride_open"
+    for route in ["1001", "pace=0 40", "repeat", "repeat pace=2 40", "0x86400 0"] {
+      expect send("app", "DRIVE {route}") == "ERR bad_argument"
+    }
+
+    wait_until(start, 5500ms)
+    expect send("app", "DRIVE") == "OK status=driving kmh=0 pace=1 seconds=5"
+    expect send("app", "PARK") == "OK status=parked seconds=5"
+    expect send("app", "PULSES 1") == "OK implausible_seconds=0"
+  })
+}
+
+test "a repeating drive stops at the clock's end, and PARK leaves that reason" {
+  with_server(() => {
+    wait_until(start_drive(["CLOCK 9999-12-31T23:59:50"], "pace=60 repeat 0"), 1s)
+    expect send("app", "DRIVE") == "OK status=clock_at_end seconds=9"
+    expect send("app", "PARK") == "OK status=clock_at_end seconds=9"
+    expect send("app", "CLOCK") == "OK 9999-12-31T23:59:59"
+  })
+}
+
 test "a drive stops when a ride reaches 30 days, and the ride can still be ended" {
   set_time_limit(120s)
   with_server(() => {

@@ -168,7 +168,7 @@ pub fn Meter.count_pulses(edit self, run: Run) {
   @pass_time(run)
 }
 
-// Lets a run's seconds pass. Nothing else makes time pass for the meter.
+// Lets a run's seconds pass. Nothing else makes time pass for a ride.
 fn Meter.pass_time(edit self, run: Run) {
   claim succeeds == old @has_time_for(run.seconds)
   claim if succeeds { @now == old @now + run.seconds }
@@ -213,6 +213,13 @@ pub fn Meter.catch_up(edit self, at: MonotonicTime) {
   :driving(so_far) = @motion else return
   var current = copy so_far
   due = current.seconds_due(at)
+
+  // A ride lasts for 30 days at most, but with none open, centuries of seconds could be due. Nobody
+  // pays for those, so they needn't be judged one by one.
+  if not @has_open_ride() {
+    @now += current.skip_laps(min(due - current.seconds, clock.last_time - @now), @calibration)
+  }
+
   while current.seconds < due {
     @pass_time(Run { pulses: current.pulses(@calibration), seconds: 1 }) catch refusal {
       reason: Stop = if refusal is :clock_at_end { :clock_at_end } else { :ride_too_long }

@@ -97,7 +97,7 @@ fn parse_run(word: Str) -> Run {
 
 // ## Routes
 
-// The words are `[pace=N] leg …`.
+// The words are `[pace=N] [repeat] leg …`.
 fn parse_route(words: [Str]) -> Route {
   var rest = words, pace: Pace = 1
   if rest.first()?.strip_prefix("pace=") is some(number) {
@@ -105,7 +105,9 @@ fn parse_route(words: [Str]) -> Route {
     rest = rest[1..]
   }
 
-  Route { speeds: Frozen.of(parse_legs(rest)), pace }
+  repeats = rest.first() == "repeat"
+  if repeats { rest = rest[1..] }
+  Route { speeds: Frozen.of(parse_legs(rest)), pace, repeats }
 }
 
 // A leg is written like a run, with a speed in place of its pulses.
