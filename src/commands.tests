@@ -565,6 +565,24 @@ test "after any silence, a repeating drive is where it should be, or at the cloc
   expect meter.send("CLOCK", at: 24h * 365 * 1_000) == "OK 9999-12-31T23:59:59"
 }
 
+test "a new route takes over the unfinished second, whose rest passes at the new pace" {
+  var meter = meter_after(["DRIVE pace=10 repeat 30 40"])
+  expect meter.send("DRIVE pace=2 50 60", at: 175ms) == "OK"  // A quarter of a second is left.
+  expect meter.send("DRIVE", at: 300ms - 1us) == "OK status=driving kmh=50 pace=2 seconds=0"
+  expect meter.send("DRIVE", at: 300ms) == "OK status=driving kmh=60 pace=2 seconds=1"
+  expect meter.send("DRIVE", at: 800ms) == "OK status=finished seconds=2"
+  expect meter.send("CLOCK", at: 1h) == "OK 2027-01-01T12:00:03"
+}
+
+test "a drive that follows a stopped one takes over no part of a second or of a pulse" {
+  (route, stop) = each(("25x60", "PARK"), ("25x2", "DRIVE"))
+  var meter = meter_after([day_tariff, "CALIBRATION 637", "DRIVE {route}"])
+  expect meter.send(stop, at: 2900ms).ends_with(" seconds=2")  // That's 8.85 pulses.
+  for line in ["HIRE", "DRIVE 25x60"] { expect meter.send(line, at: 2900ms).starts_with("OK") }
+  expect meter.send("DRIVE", at: 3900ms - 1us).ends_with(" seconds=0")
+  expect meter.send("RECEIPT", at: 3900ms).contains(" meters=6 ")  // That's 4 pulses, and not 5.
+}
+
 // ## Generated rides
 
 // Returns the number in each NAME=NUMBER of a reply that has this name.

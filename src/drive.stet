@@ -27,20 +27,36 @@ const parts_per_pulse = 3_600
 pub type Drive {
   pub readonly route: Route,
   pub readonly started: MonotonicTime,
+  // In the meter's microseconds.
+  pub readonly head_start: Int where 0 <= it < micros_per_second = 0,
   pub readonly seconds: Size = 0,  // Those that have been counted.
   pub readonly pulse_parts: Int where 0 <= it < parts_per_pulse = 0,  // The unfinished pulse.
 }
 
 pub fn Drive.new(route: Route, started: MonotonicTime) -> Drive { Drive { route, started } }
 
+// Returns the drive that replaces this one, and takes over its unfinished second and pulse.
+pub fn Drive.rerouted(self, route: Route, at: MonotonicTime) -> Drive {
+  Drive { route, started: at, head_start: @progress(at).micros, pulse_parts: @pulse_parts }
+}
+
 // ## Time
+
+// A length of the meter's time, which may be too long to count in microseconds alone.
+data Progress { seconds: Int, micros: Int where 0 <= it < micros_per_second }
+
+fn Drive.progress(self, at: MonotonicTime) -> Progress {
+  elapsed = (at - @started).micros()
+  micros = @head_start + elapsed.floor_mod(micros_per_second) * @route.pace
+  Progress {
+    seconds: elapsed.floor_div(micros_per_second) * @route.pace + micros / micros_per_second,
+    micros: micros % micros_per_second,
+  }
+}
 
 // How many seconds have fallen due by then, including those that have been counted.
 pub fn Drive.seconds_due(self, at: MonotonicTime) -> Int {
-  // The whole seconds are multiplied apart from the rest, so that nothing overflows.
-  elapsed = (at - @started).micros()
-  due = elapsed.floor_div(micros_per_second) * @route.pace
-    + elapsed.floor_mod(micros_per_second) * @route.pace / micros_per_second
+  due = @progress(at).seconds
   if @route.repeats { due } else { min(due, @lap_seconds()) }
 }
 

@@ -329,6 +329,19 @@ test "the fraction of a pulse carries from second to second, and from leg to leg
   })
 }
 
+test "a speed slider loses no time or distance" {
+  with_server(() => {
+    start = start_drive(["CALIBRATION 637", "HIRE"], "25x60")
+
+    // Each takes a tenth of a second.
+    for _ in 0..33 { expect send("slider", "DRIVE 25x60") == "OK" }
+    wait_until(start, 3500ms)
+    receipt = send("app", "RECEIPT")
+    expect receipt.contains(" seconds=3 ")
+    expect receipt.ends_with("\nitem=day_distance meters=20 per_km=40.00 rupees=0")
+  })
+}
+
 test "a repeating drive outlasts refused requests and a new tariff" {
   with_server(() => {
     start = start_drive([], "repeat 30x2 0")

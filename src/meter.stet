@@ -200,8 +200,12 @@ pub spec fn Meter.has_time_for(self, seconds: Int) -> Bool {
 
 // ## Drives
 
+// Catch up with `at` first, or the seconds that are due from the last route are lost.
 pub fn Meter.start_drive(edit self, route: Route, at: MonotonicTime) {
-  @motion = :driving(Drive(route, at))
+  @motion = match @motion {
+    :driving(current) => :driving(current.rerouted(route, at))
+    :stopped(_, _) => :driving(Drive(route, at))
+  }
 }
 
 pub fn Meter.park(edit self) {
