@@ -1,4 +1,4 @@
-import ./model { Model, Script }
+import ./model { Model, PulsesPerKm, Script, TimedAction }
 
 // Handles a line as talk.stet does, but with no connection. `at` is the real time.
 fn Meter.send(edit self, line: Str, at: Duration = 0s) -> Text {
@@ -617,4 +617,27 @@ test "polling every second gives the same receipt as never polling" (script: Scr
   }
 
   expect polled.send("RECEIPT") == quiet.send("RECEIPT")
+}
+
+test "drives agree with a plain model, whenever the requests come" (
+  script: Script,
+  pulses_per_km: PulsesPerKm,
+  actions: List<TimedAction>,
+) {
+  // The actions begin between rides or in one, and each may be followed by every query.
+  is_hired = each(false, true)
+  is_polled = each(false, true)
+  var meter = Meter(), plain = Model(), at = 0s
+  expect meter.send("CALIBRATION {pulses_per_km}") == plain.apply(:calibrate(pulses_per_km))
+  for step in script.all_steps().first_items(if is_hired { 3 } else { 2 }) {
+    expect meter.send(step.request()) == plain.apply(step)
+  }
+
+  for index, timed in actions {
+    at += Duration.from_ms(timed.after_ms)
+    expect meter.send(timed.action.request(), at) == plain.act(timed)
+    if is_polled or index == actions.size - 1 {
+      for (query, expected) in plain.answers() { expect meter.send(query, at) == expected }
+    }
+  }
 }

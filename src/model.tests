@@ -48,7 +48,27 @@ pub fn Script.all_steps(self) -> List<Step> {
   start + @steps
 }
 
+pub data Leg { kmh: Int where 0 <= it <= 250, seconds: Int where 1 <= it <= 9 }
+
+pub type Legs = List<Leg> where 1 <= it.size <= 3
+
+pub data Journey { pace: Int where 1 <= it <= 60, repeats: Bool, legs: Legs }
+
+pub type Action = step(Step) | drive(Journey) | park
+
+// An action, and the real time that passes before it.
+pub data TimedAction { after_ms: Int where 0 <= it <= 2_000, action: Action }
+
 // ## Text
+
+pub fn Action.request(self) -> Text {
+  match self {
+    :step(step) => step.request()
+    :drive(journey) => "DRIVE pace={journey.pace} {if journey.repeats { "repeat " } else { "" }}"
+      + journey.legs.map(leg => "{leg.kmh}x{leg.seconds}").join(" ")
+    :park => "PARK"
+  }
+}
 
 pub fn Step.request(self) -> Text {
   match self {
@@ -96,6 +116,7 @@ pub type Model {
   pulses_per_km: Int = 3_600,
   now: Int = 12 * 3_600,
   trip: Trip? = none,
+  driver: Driver = Driver {},
 }
 
 pub fn Model.new() -> Model { Model {} }
@@ -104,6 +125,7 @@ fn Model.refusal(self, step: Step) -> Str? {
   is_open = @trip is some(trip) and trip.status != "ended"
   match step {
     :load(_) | :calibrate(_) | :set_clock(_, _) | :hire if is_open => "ride_open"
+    :calibrate(_) | :set_clock(_, _) | :pulses(_) if @driver.status == "driving" => "driving"
     :hire if @prices is none => "no_tariff"
     :pause | :resume | :end | :extra(_) if not is_open => "no_ride"
     :extra(_) if @trip?.extras.size == 100 => "too_many_extras"
@@ -144,20 +166,26 @@ fn Model.open_trip(self) -> edit Trip { @trip else panic("the step was allowed")
 fn Model.pass(edit self, runs: [Run]) -> Text {
   var implausible = 0
   for run in runs {
-    kmh = F64(run.count * 3_600) / F64(@pulses_per_km)
     for _ in 0..run.seconds {
-      if kmh > 200.0 { implausible += 1 }
-      if edit @trip is some(trip) and trip.status != "ended" {
-        is_night = trip.prices.night is some(night) and night.covers(@now % 86_400 / 60)
-        is_paused = trip.status == "paused"
-        trip.seconds.push(Second { pulses: run.count, kmh, is_night, is_paused })
-      }
-
-      @now += 1
+      if @kmh(run.count) > 200.0 { implausible += 1 }
+      @pass_second(run.count)
     }
   }
 
   "OK implausible_seconds={implausible}"
+}
+
+fn Model.kmh(self, pulses: Int) -> F64 { F64(pulses * 3_600) / F64(@pulses_per_km) }
+
+fn Model.pass_second(edit self, pulses: Int) {
+  kmh = @kmh(pulses)
+  if edit @trip is some(trip) and trip.status != "ended" {
+    is_night = trip.prices.night is some(night) and night.covers(@now % 86_400 / 60)
+    is_paused = trip.status == "paused"
+    trip.seconds.push(Second { pulses, kmh, is_night, is_paused })
+  }
+
+  @now += 1
 }
 
 fn Night.covers(self, minute: Int) -> Bool {
@@ -173,7 +201,65 @@ pub fn Model.answers(self) -> List<(Text, Text)> {
     ("CLOCK", "OK {date_and_time(@now)}"),
     ("FARE", if @trip is some(trip) { "OK {trip.summary()}" } else { "OK status=vacant" }),
     ("RECEIPT", if @trip is some(trip) { trip.receipt() } else { "ERR no_ride" }),
+    ("DRIVE", @driver.reply()),
   ]
+}
+
+// ## Drives
+// The model's drive never waits for a request. It moves on in every real millisecond.
+
+data Driver {
+  status: Text = "parked",
+  pace: Int = 1,
+  repeats: Bool = false,
+  ahead: List<Int> = [],  // The speed in each second that's still to come.
+  seconds: Int = 0,
+  second_thousandths: Int = 0,
+  pulse_3600ths: Int = 0,
+}
+
+fn Driver.reply(self) -> Text {
+  speed = if @status == "driving" { " kmh={@ahead[0]} pace={@pace}" } else { "" }
+  "OK status={@status}{speed} seconds={@seconds}"
+}
+
+// Returns the reply.
+pub fn Model.act(edit self, timed: TimedAction) -> Text {
+  for _ in 0..timed.after_ms { @pass_millisecond() }
+  match timed.action {
+    :step(step) => @apply(step)
+    :drive(journey) => {
+      if @driver.status != "driving" { @driver = Driver {} }
+      @driver = Driver {
+        ..@driver,
+        status: "driving",
+        pace: journey.pace,
+        repeats: journey.repeats,
+        ahead: journey.legs.flat_map(leg => List.filled(leg.seconds, Int(leg.kmh))),
+        seconds: 0,
+      }
+
+      "OK"
+    }
+    :park => {
+      if @driver.status == "driving" { @driver.status = "parked" }
+      @driver.reply()
+    }
+  }
+}
+
+fn Model.pass_millisecond(edit self) {
+  @driver.second_thousandths += @driver.pace
+  while @driver.status == "driving" and @driver.second_thousandths >= 1_000 {
+    @driver.second_thousandths -= 1_000
+    kmh = @driver.ahead.remove(0)
+    @driver.pulse_3600ths += kmh * @pulses_per_km
+    @pass_second(@driver.pulse_3600ths / 3_600)
+    @driver.pulse_3600ths %= 3_600
+    @driver.seconds += 1
+    if @driver.repeats { @driver.ahead.push(kmh) }
+    if @driver.ahead.is_empty() { @driver.status = "finished" }
+  }
 }
 
 // ## The bill
