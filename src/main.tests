@@ -260,7 +260,7 @@ test "a line of pulses that races with a poll and with END is counted whole, or 
 
 const night_tariff: Text = "{tariff} night=22:00-06:00 night_per_km=52.50 night_per_minute=9"
 
-// Loads `night_tariff`, sends the setup and starts a drive. Returns when that was.
+// Loads `night_tariff`, sends the setup and starts a drive. Returns the moment just before that.
 fn start_drive(setup: [Str], route: Str) -> Checkpoint {
   expect send("wheel", night_tariff) == "OK"
   for line in setup { expect send("wheel", line).starts_with("OK") }
@@ -292,6 +292,26 @@ test "a drive goes on with nobody connected, and is the same if several clients 
     expect send("app", "FARE")
       == "OK status=hired ride=1 fare=349 seconds=482 implausible_seconds=2"
     expect send("app", "CLOCK") == "OK 2027-01-07T22:03:02"
+  })
+}
+
+test "requests that race with PARK lose none of a drive's seconds, and count none twice" {
+  with_server(() => {
+    _ = start_drive(["HIRE"], "pace=600 repeat 0")
+    wait(1s)
+    replies = simulate(
+      only: [],
+      () => tasks.map(
+        ["PARK", "PULSES 0x7", "HIRE", "FARE"],
+        request => send(request.cut(' ').0, request),
+      ),
+    )
+    driven = replies[0].trim_prefix("OK status=parked seconds=").to_int() else panic("it parked")
+    expect driven >= 600
+    expect replies[1] == "ERR driving" or replies[1] == "OK implausible_seconds=0"
+    expect replies[2] == "ERR ride_open"
+    seconds = if replies[1] == "ERR driving" { driven } else { driven + 7 }
+    expect send("app", "FARE").contains(" seconds={seconds} ")
   })
 }
 

@@ -2,6 +2,7 @@
 """Tries the built server over real sockets. PROGRAM is its path, and PORT is a free port."""
 import os
 import resource
+import signal
 import socket
 import subprocess
 import time
@@ -34,7 +35,7 @@ class Client:
         assert reply == expected, f"{line[:60]}: got {reply!r}, expected {expected!r}"
 
 
-def many_clients():
+def many_clients(_server):
     """A hundred clients each stream a minute at 60 km/h, and poll after every second."""
     app = Client()
     app.expect("TARIFF flag_fall=100 slow_kmh=10 per_km=40 per_minute=6")
@@ -49,7 +50,7 @@ def many_clients():
     app.expect("END", "OK status=ended ride=1 fare=4100 seconds=6000 implausible_seconds=0")
 
 
-def largest_ride():
+def largest_ride(_server):
     """Thirty days at the highest prices, in lines of the greatest length, with every extra."""
     app = Client()
     app.expect(
@@ -78,7 +79,7 @@ def largest_ride():
     assert sum(rupees) == int(head["fare"])
 
 
-def replayed_ride():
+def replayed_ride(_server):
     """An hour's lines all count if they're sent at once, and the client then reads to the end."""
     app = Client()
     app.expect("TARIFF flag_fall=100 slow_kmh=10 per_km=40 per_minute=6")
@@ -89,7 +90,44 @@ def replayed_ride():
     app.expect("END", "OK status=ended ride=1 fare=1700 seconds=3600 implausible_seconds=0")
 
 
-def full_server():
+def real_time_drive(server):
+    """A drive keeps pace with real time, even with nobody connected and the server held up."""
+    wheel = Client()
+    wheel.expect("TARIFF flag_fall=100 slow_kmh=10 per_km=40 per_minute=6")
+    wheel.expect("HIRE", "OK ride=1")
+    sent = time.monotonic()
+    wheel.expect("DRIVE pace=3600 repeat 90")
+    accepted = time.monotonic()
+    assert wheel.hang_up() == ""
+    server.send_signal(signal.SIGSTOP)
+    time.sleep(0.5)
+    server.send_signal(signal.SIGCONT)
+
+    app = Client()
+    asked = time.monotonic()
+    app.send("PARK")
+    seconds = int(app.read().removeprefix("OK status=parked seconds="))
+    assert (asked - accepted) * 3600 - 1 <= seconds <= (time.monotonic() - sent) * 3600 + 1, seconds
+    fare = f"fare={100 + seconds} seconds={seconds}"  # A second at 90 km/h costs a rupee.
+    app.expect("END", f"OK status=ended ride=1 {fare} implausible_seconds=0")
+
+
+def largest_routes(_server):
+    """Day-long routes in lines of the greatest length don't use up a connection's memory."""
+    route = "DRIVE pace=3600 repeat" + " 0" * 2031 + " 1000x084369"
+    assert len(route) == 4096
+    clients = [Client() for _ in range(5)]
+    for _ in range(200):
+        for client in clients:
+            client.expect(route)
+    for client in clients:
+        assert client.hang_up() == ""
+    app = Client()
+    app.send("DRIVE")
+    assert app.read().startswith("OK status=driving ")
+
+
+def full_server(_server):
     """A client that there's no room for is told so. Its line isn't run, and the ride goes on."""
     app = Client()
     app.expect("TARIFF flag_fall=100 slow_kmh=10 per_km=40 per_minute=6")
@@ -134,7 +172,7 @@ def with_server(check, before_start=None):
     ) as server:
         try:
             assert server.stdout.readline() == f"listening on 127.0.0.1:{PORT}\n"
-            check()
+            check(server)
             server.terminate()
             assert server.wait(10) == 0
         finally:
@@ -144,4 +182,6 @@ def with_server(check, before_start=None):
 with_server(many_clients)
 with_server(largest_ride)
 with_server(replayed_ride)
+with_server(real_time_drive)
+with_server(largest_routes)
 with_server(full_server, before_start=allow_few_files)
