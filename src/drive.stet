@@ -84,7 +84,7 @@ pub fn Drive.pass_second(edit self, calibration: Calibration) {
 
 // Passes as many whole laps as fit in that many seconds, all at once. Returns how long they took.
 pub fn Drive.skip_laps(edit self, within_seconds: Int, calibration: Calibration) -> Size {
-  require Size.of(@seconds + within_seconds) is not none
+  require within_seconds <= 0 or Size.of(@seconds + within_seconds) is not none
 
   laps = within_seconds / @lap_seconds()
   if laps <= 0 { return 0 }

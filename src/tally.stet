@@ -111,7 +111,8 @@ pub spec fn has_passed(before: Meter, stream: [Int], after: Meter) -> Bool {
 
 // ## However the pulses are split
 // By the first lemma, any number of lines do what one line with all their seconds does. By the
-// second, those seconds decide the whole meter, and so its receipt.
+// second, those seconds decide the receipt, whether they came from PULSES or from a drive. They
+// decide the whole meter but for its motion, which PULSES leaves alone.
 
 pub proof fn lines_join(start: Meter, first: [Int], middle: Meter, second: [Int], end: Meter) {
   require has_passed(start, first, middle), has_passed(middle, second, end)
@@ -126,7 +127,8 @@ pub proof fn lines_join(start: Meter, first: [Int], middle: Meter, second: [Int]
 pub proof fn seconds_decide_the_meter(start: Meter, stream: [Int], one: Meter, other: Meter) {
   require has_passed(start, stream, one), has_passed(start, stream, other)
 
-  claim one == other
+  claim one.ride == other.ride and one.now == other.now
+  claim if one.motion == other.motion { one == other }
 }
 
 proof fn counts_join(start: Ride, first: [Int], middle: Ride, second: [Int]) {
