@@ -1,6 +1,7 @@
 // A route that the meter drives by itself: when each of its seconds falls due, and what pulses it
 // gives. Real time is a MonotonicTime, so the computer's date plays no part.
 import ./clock
+import ./logbook
 import ./wheel { Calibration }
 
 pub type Kmh = u16 where it <= 1_000
@@ -46,6 +47,8 @@ pub fn Drive.rerouted(self, route: Route, at: MonotonicTime) -> Drive {
 data Progress { seconds: Int, micros: Int where 0 <= it < micros_per_second }
 
 fn Drive.progress(self, at: MonotonicTime) -> Progress {
+  claim result.seconds * 1_000_000 + result.micros == logbook.micros_driven(self, at)
+
   elapsed = (at - @started).micros()
   micros = @head_start + elapsed.floor_mod(micros_per_second) * @route.pace
   Progress {
@@ -56,6 +59,8 @@ fn Drive.progress(self, at: MonotonicTime) -> Progress {
 
 // How many seconds have fallen due by then, including those that have been counted.
 pub fn Drive.seconds_due(self, at: MonotonicTime) -> Int {
+  claim result == logbook.seconds_due(self, at)
+
   due = @progress(at).seconds
   if @route.repeats { due } else { min(due, @lap_seconds()) }
 }
@@ -67,7 +72,11 @@ fn Drive.lap_seconds(self) -> Int { @route.speeds.value.size }
 
 // ## The second that's under way
 
-pub fn Drive.kmh(self) -> Int { @route.speeds.value[@seconds % @lap_seconds()] }
+pub fn Drive.kmh(self) -> Int {
+  claim result == logbook.kmh_after(@route, @seconds)
+
+  @route.speeds.value[@seconds % @lap_seconds()]
+}
 
 pub fn Drive.pulses(self, calibration: Calibration) -> Size {
   (@pulse_parts + @kmh() * calibration) / parts_per_pulse
@@ -85,6 +94,11 @@ pub fn Drive.pass_second(edit self, calibration: Calibration) {
 // Passes as many whole laps as fit in that many seconds, all at once. Returns how long they took.
 pub fn Drive.skip_laps(edit self, within_seconds: Int, calibration: Calibration) -> Size {
   require within_seconds <= 0 or Size.of(@seconds + within_seconds) is not none
+  claim result <= max(within_seconds, 0)
+  claim logbook.has_moved_on(old self, calibration, result, self)
+
+  // Less than a lap is left to count one second at a time.
+  claim within_seconds - result < @route.speeds.value.size
 
   laps = within_seconds / @lap_seconds()
   if laps <= 0 { return 0 }
@@ -94,5 +108,7 @@ pub fn Drive.skip_laps(edit self, within_seconds: Int, calibration: Calibration)
   @pulse_parts = (@pulse_parts + laps % parts_per_pulse * lap_parts) % parts_per_pulse
   skipped = laps * @lap_seconds()
   @seconds += skipped
+  proof logbook.laps_are_alike(@route, old @seconds, laps)
+  proof logbook.carry_follows_distance(old self, calibration, skipped)
   skipped
 }

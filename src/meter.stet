@@ -1,6 +1,7 @@
 // The meter, and what may be done to it when.
 import ./clock { LocalTime }
 import ./drive { Drive, Motion, Route, Stop }
+import ./logbook
 import ./refusal { Refusal }
 import ./ride { Extra, Ride, Status }
 import ./tally
@@ -19,6 +20,10 @@ pub type Meter {
     @tariff == open.tariff
       and @calibration == open.calibration
       and @now == open.started + open.seconds
+  }
+  // A drive that's going on has a second under way.
+  claim if @motion is :driving(current) {
+    current.route.repeats or current.seconds < current.route.speeds.value.size
   }
   // No method changes the tariff or the calibration while a ride is open.
   claim every method {
@@ -214,8 +219,11 @@ pub fn Meter.park(edit self) {
 
 // Counts each second of a drive that has fallen due by then.
 pub fn Meter.catch_up(edit self, at: MonotonicTime) {
+  claim logbook.has_caught_up(old self, at, self)
+
   :driving(so_far) = @motion else return
   var current = copy so_far
+  spec start = current
   due = current.seconds_due(at)
 
   // A ride lasts for 30 days at most, but with none open, centuries of seconds could be due. Nobody
@@ -225,12 +233,26 @@ pub fn Meter.catch_up(edit self, at: MonotonicTime) {
   }
 
   while current.seconds < due {
+    spec counted = current.seconds - start.seconds
+
+    invariant 0 <= counted <= max(due - start.seconds, 0)
+    invariant logbook.has_moved_on(start, @calibration, counted, current)
+    invariant tally.has_passed(old self, logbook.stream(start, @calibration, counted), self)
+
+    spec before = self
     @pass_time(Run { pulses: current.pulses(@calibration), seconds: 1 }) catch refusal {
       reason: Stop = if refusal is :clock_at_end { :clock_at_end } else { :ride_too_long }
       @motion = :stopped(reason, current.seconds)
       return
     }
 
+    proof tally.lines_join(
+      old self,
+      logbook.stream(start, @calibration, counted),
+      before,
+      tally.steady(current.pulses(@calibration), 1),
+      self,
+    )
     current.pass_second(@calibration)
   }
 

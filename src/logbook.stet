@@ -1,0 +1,139 @@
+// README.md's rules for drives, written out for the claims to use. None of this is built, and it
+// mustn't share a drive's own helpers, or one slip would change both.
+import ./drive { Drive, Motion, Route }
+import ./meter { Meter }
+import ./tally
+
+// ## Time
+
+// How far into its route a drive is by then, in millionths of the meter's seconds.
+pub spec fn micros_driven(current: Drive, at: MonotonicTime) -> Int {
+  current.head_start + (at - current.started).micros() * current.route.pace
+}
+
+// How many seconds have fallen due by then. A route that doesn't repeat has no more after its last.
+pub spec fn seconds_due(current: Drive, at: MonotonicTime) -> Int {
+  due = micros_driven(current, at).floor_div(1_000_000)
+  if current.route.repeats { due } else { min(due, current.route.speeds.value.size) }
+}
+
+// ## Pulses
+
+// The speed of the second that begins after this many.
+pub spec fn kmh_after(route: Route, seconds: Int) -> Int {
+  claim 0 <= result <= 1_000
+
+  route.speeds.value[seconds.floor_mod(route.speeds.value.size)]
+}
+
+// The distance of a route's first seconds, in 3,600ths of a kilometer.
+pub spec fn distance(route: Route, seconds: Int) -> Int {
+  if seconds <= 0 { 0 } else { distance(route, seconds - 1) + kmh_after(route, seconds - 1) }
+}
+
+// The 3,600ths of a pulse that are left over after this many more seconds.
+pub spec fn carry(current: Drive, calibration: Int, seconds: Int) -> Int {
+  claim 0 <= result < 3_600
+
+  if seconds <= 0 { return current.pulse_parts }
+  kmh = kmh_after(current.route, current.seconds + seconds - 1)
+  (carry(current, calibration, seconds - 1) + kmh * calibration).floor_mod(3_600)
+}
+
+// The whole pulses in each of a drive's next seconds.
+pub spec fn stream(current: Drive, calibration: Int, seconds: Int) -> [Int] {
+  claim result.size == max(seconds, 0)
+
+  if seconds <= 0 { return [] }
+  kmh = kmh_after(current.route, current.seconds + seconds - 1)
+  pulses = (carry(current, calibration, seconds - 1) + kmh * calibration).floor_div(3_600)
+  stream(current, calibration, seconds - 1) + [pulses]
+}
+
+// Returns whether `after` is `before` with this many more seconds counted.
+pub spec fn has_moved_on(before: Drive, calibration: Int, seconds: Int, after: Drive) -> Bool {
+  after.route == before.route
+    and after.started == before.started
+    and after.head_start == before.head_start
+    and after.seconds == before.seconds + seconds
+    and after.pulse_parts == carry(before, calibration, seconds)
+}
+
+// ## Catching up
+
+// Returns whether `after` is `before` with all the seconds that are due counted, and no others.
+pub spec fn has_caught_up(before: Meter, at: MonotonicTime, after: Meter) -> Bool {
+  :driving(current) = before.motion else return after == before
+  owed = max(seconds_due(current, at) - current.seconds, 0)
+  counted = min(owed, seconds_left(before))
+  total = current.seconds + counted
+  tally.has_passed(before, stream(current, before.calibration, counted), after)
+    and match after.motion {
+      :driving(later) => counted == owed
+        and (current.route.repeats or total < current.route.speeds.value.size)
+        and has_moved_on(current, before.calibration, counted, later)
+      :stopped(reason, seconds) => seconds == total and match reason {
+        :parked => false
+        :finished => not current.route.repeats and total == current.route.speeds.value.size
+        :clock_at_end => counted < owed and after.now == 253_402_300_799
+        :ride_too_long => counted < owed and after.now < 253_402_300_799
+      }
+    }
+}
+
+// The clock ends with the year 9999, and an open ride lasts for 30 days at most.
+pub spec fn seconds_left(meter: Meter) -> Int {
+  on_clock = 253_402_300_799 - meter.now
+  if meter.ride is some(open) and open.status is not :ended {
+    min(on_clock, 30 * 86_400 - open.seconds)
+  } else {
+    on_clock
+  }
+}
+
+// ## Skipping
+
+pub proof fn carry_follows_distance(current: Drive, calibration: Int, seconds: Int) {
+  require seconds >= 0
+
+  spec driven =
+    distance(current.route, current.seconds + seconds) - distance(current.route, current.seconds)
+  claim carry(current, calibration, seconds)
+    == (current.pulse_parts + driven * calibration).floor_mod(3_600)
+
+  if seconds > 0 { carry_follows_distance(current, calibration, seconds - 1) }
+}
+
+pub proof fn laps_are_alike(route: Route, from: Int, laps: Int) {
+  require from >= 0, laps >= 0
+
+  claim distance(route, from + laps * route.speeds.value.size)
+    == distance(route, from) + laps * route.speeds.value.sum(kmh => Int(kmh))
+
+  if laps > 0 {
+    laps_are_alike(route, from, laps - 1)
+    lap_is_whole_route(route, from + (laps - 1) * route.speeds.value.size)
+  }
+}
+
+proof fn lap_is_whole_route(route: Route, from: Int) {
+  require from >= 0
+
+  claim distance(route, from + route.speeds.value.size)
+    == distance(route, from) + route.speeds.value.sum(kmh => Int(kmh))
+
+  if from == 0 {
+    first_lap(route, route.speeds.value.size)
+  } else {
+    lap_is_whole_route(route, from - 1)
+    prove kmh_after(route, from - 1 + route.speeds.value.size) == kmh_after(route, from - 1)
+  }
+}
+
+proof fn first_lap(route: Route, seconds: Int) {
+  require 0 <= seconds <= route.speeds.value.size
+
+  claim distance(route, seconds) == route.speeds.value[..seconds].sum(kmh => Int(kmh))
+
+  if seconds > 0 { first_lap(route, seconds - 1) }
+}
