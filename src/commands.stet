@@ -1,5 +1,6 @@
 // Carries out each request, and words its reply.
 import ./clock
+import ./logbook
 import ./meter { Meter }
 import ./protocol { Command, Query }
 import ./receipt { Service }
@@ -24,7 +25,7 @@ pub fn answer(meter: Meter, query: Query) -> Text {
 // meter, since the command may have been carried out in part.
 pub fn run(edit meter: Meter, command: Command, at: MonotonicTime) -> Text {
   claim succeeds == is_allowed(old meter, command)
-  claim if succeeds { is_carried_out(old meter, command, meter) }
+  claim if succeeds { is_carried_out(old meter, command, at, meter) }
   claim leaves_the_rest(old meter, command, meter)
   claim if fails and command is not :pulses(_) { meter == old meter }
 
@@ -172,7 +173,7 @@ spec fn is_time_allowed(meter: Meter, runs: [Run]) -> Bool {
     and meter.has_time_for(runs.sum(run => run.seconds))
 }
 
-spec fn is_carried_out(before: Meter, command: Command, after: Meter) -> Bool {
+spec fn is_carried_out(before: Meter, command: Command, at: MonotonicTime, after: Meter) -> Bool {
   // This keeps the parts of a rupee too, which don't show in the fare yet.
   has_same_counts = before.ride is some(earlier)
     and after.ride is some(later)
@@ -195,7 +196,7 @@ spec fn is_carried_out(before: Meter, command: Command, after: Meter) -> Bool {
       and before.ride is some(without)
       and after.ride?.extras == without.extras + [extra]
     :end => after.ride?.status == :ended and is_free
-    :drive(route) => after.motion is :driving(begun) and begun.route == route
+    :drive(route) => logbook.has_started(before.motion, route, at, after.motion)
     :park => if before.motion is :driving(current) {
       after.motion == :stopped(:parked, current.seconds)
     } else {
@@ -212,4 +213,5 @@ spec fn leaves_the_rest(before: Meter, command: Command, after: Meter) -> Bool {
     and (after.ride?.status == before.ride?.status or command is :hire | :pause | :resume | :end)
     and (after.ride?.extras == before.ride?.extras or command is :hire | :add_extra(_))
     and (after.motion == before.motion or command is :drive(_) | :park)
+    and (after.ride == before.ride or command is not :drive(_) | :park)
 }

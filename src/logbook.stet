@@ -59,6 +59,49 @@ pub spec fn has_moved_on(before: Drive, calibration: Int, seconds: Int, after: D
     and after.pulse_parts == carry(before, calibration, seconds)
 }
 
+// No distance is lost or made up: the pulses and the carry come to just what the speeds say.
+pub proof fn distance_is_kept(current: Drive, calibration: Int, seconds: Int) {
+  require seconds >= 0
+
+  spec driven =
+    distance(current.route, current.seconds + seconds) - distance(current.route, current.seconds)
+  claim stream(current, calibration, seconds).sum() * 3_600 + carry(current, calibration, seconds)
+    == current.pulse_parts + driven * calibration
+
+  if seconds > 0 { distance_is_kept(current, calibration, seconds - 1) }
+}
+
+// ## Starting
+
+// Returns whether `after` is a drive that begins this route then. If it replaces a drive, it takes
+// over the unfinished second and pulse, and otherwise it has neither.
+pub spec fn has_started(before: Motion, route: Route, at: MonotonicTime, after: Motion) -> Bool {
+  :driving(begun) = after else return false
+  begun.route == route and begun.started == at and begun.seconds == 0 and match before {
+    :driving(replaced) => begun.head_start == micros_driven(replaced, at).floor_mod(1_000_000)
+      and begun.pulse_parts == replaced.pulse_parts
+    :stopped(_, _) => begun.head_start == 0 and begun.pulse_parts == 0
+  }
+}
+
+// A new route loses no time. Once the meter has caught up, the seconds that the old route counted
+// and the new one's head start come to all the time that was driven.
+pub proof fn rerouting_keeps_time(
+  start: Meter,
+  at: MonotonicTime,
+  caught_up: Meter,
+  route: Route,
+  after: Motion,
+) {
+  require has_caught_up(start, at, caught_up), has_started(caught_up.motion, route, at, after)
+
+  claim if start.motion is :driving(first) and first.seconds <= seconds_due(first, at) {
+    if caught_up.motion is :driving(replaced) and after is :driving(begun) {
+      replaced.seconds * 1_000_000 + micros_driven(begun, at) == micros_driven(first, at)
+    }
+  }
+}
+
 // ## Catching up
 
 // Returns whether `after` is `before` with all the seconds that are due counted, and no others.
@@ -89,6 +132,54 @@ pub spec fn seconds_left(meter: Meter) -> Int {
   } else {
     on_clock
   }
+}
+
+// ## However often anyone asks
+// By the first lemma, catching up any number of times does what catching up once at the end does.
+// By the second, that decides the whole meter.
+
+pub proof fn catch_ups_join(
+  start: Meter,
+  earlier: MonotonicTime,
+  middle: Meter,
+  later: MonotonicTime,
+  end: Meter,
+) {
+  require earlier <= later, has_caught_up(start, earlier, middle), has_caught_up(middle, later, end)
+
+  claim has_caught_up(start, later, end)
+
+  if start.motion is :driving(first) {
+    prove seconds_due(first, earlier) <= seconds_due(first, later)
+    if middle.motion is :driving(second) {
+      calibration = start.calibration
+      (done, more) = (middle.now - start.now, end.now - middle.now)
+      streams_join(first, calibration, done, second, more)
+      tally.lines_join(
+        start,
+        stream(first, calibration, done),
+        middle,
+        stream(second, calibration, more),
+        end,
+      )
+    }
+  }
+}
+
+pub proof fn time_decides_the_meter(start: Meter, at: MonotonicTime, one: Meter, other: Meter) {
+  require has_caught_up(start, at, one), has_caught_up(start, at, other)
+
+  claim one == other
+}
+
+proof fn streams_join(start: Drive, calibration: Int, done: Int, middle: Drive, more: Int) {
+  require done >= 0, more >= 0, has_moved_on(start, calibration, done, middle)
+
+  claim carry(middle, calibration, more) == carry(start, calibration, done + more)
+  claim stream(start, calibration, done) + stream(middle, calibration, more)
+    == stream(start, calibration, done + more)
+
+  if more > 0 { streams_join(start, calibration, done, middle, more - 1) }
 }
 
 // ## Skipping

@@ -207,6 +207,8 @@ pub spec fn Meter.has_time_for(self, seconds: Int) -> Bool {
 
 // Catch up with `at` first, or the seconds that are due from the last route are lost.
 pub fn Meter.start_drive(edit self, route: Route, at: MonotonicTime) {
+  claim logbook.has_started(old @motion, route, at, @motion)
+
   @motion = match @motion {
     :driving(current) => :driving(current.rerouted(route, at))
     :stopped(_, _) => :driving(Drive(route, at))
