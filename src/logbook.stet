@@ -149,20 +149,17 @@ pub proof fn catch_ups_join(
 
   claim has_caught_up(start, later, end)
 
-  if start.motion is :driving(first) {
-    prove seconds_due(first, earlier) <= seconds_due(first, later)
-    if middle.motion is :driving(second) {
-      calibration = start.calibration
-      (done, more) = (middle.now - start.now, end.now - middle.now)
-      streams_join(first, calibration, done, second, more)
-      tally.lines_join(
-        start,
-        stream(first, calibration, done),
-        middle,
-        stream(second, calibration, more),
-        end,
-      )
-    }
+  if start.motion is :driving(first) and middle.motion is :driving(second) {
+    calibration = start.calibration
+    (done, more) = (middle.now - start.now, end.now - middle.now)
+    streams_join(first, calibration, done, second, more)
+    tally.lines_join(
+      start,
+      stream(first, calibration, done),
+      middle,
+      stream(second, calibration, more),
+      end,
+    )
   }
 }
 
@@ -213,18 +210,5 @@ proof fn lap_is_whole_route(route: Route, from: Int) {
   claim distance(route, from + route.speeds.value.size)
     == distance(route, from) + route.speeds.value.sum(kmh => Int(kmh))
 
-  if from == 0 {
-    first_lap(route, route.speeds.value.size)
-  } else {
-    lap_is_whole_route(route, from - 1)
-    prove kmh_after(route, from - 1 + route.speeds.value.size) == kmh_after(route, from - 1)
-  }
-}
-
-proof fn first_lap(route: Route, seconds: Int) {
-  require 0 <= seconds <= route.speeds.value.size
-
-  claim distance(route, seconds) == route.speeds.value[..seconds].sum(kmh => Int(kmh))
-
-  if seconds > 0 { first_lap(route, seconds - 1) }
+  if from > 0 { lap_is_whole_route(route, from - 1) }
 }
