@@ -1,5 +1,5 @@
 # Simulated taxi meter
-A TCP server that plays a taxi meter, so that a driver app can be tried without driving around town. You load a tariff and stream wheel pulses, and the app hires, pauses and ends rides, adds extras and polls the fare.
+A TCP server that plays a taxi meter, so that a driver app can be tried without driving around town. You load a tariff, and stream wheel pulses or give it a route to drive. The app hires, pauses and ends rides, adds extras and polls the fare.
 
     stet build
     tmp/main --listen 127.0.0.1:9000
@@ -35,8 +35,26 @@ Connect with any line client, such as `nc 127.0.0.1 9000`, and send the lines th
     item=night_distance meters=3000 per_km=52.50 rupees=157
     item=extra name=toll rupees=60
 
+## A drive
+To watch a fare tick in the app, give the meter a route. You can then disconnect, and take one ride after another with the app alone.
+
+    > DRIVE repeat 40x180 0x120 60x180
+    OK
+    > DRIVE
+    OK status=driving kmh=40 pace=1 seconds=12
+    > PARK
+    OK status=parked seconds=15
+
+A leg such as `40x180` is 180 seconds at 40 km/h, and `40` is one second. Speeds are whole numbers from 0 to 1,000, and a route lasts a day at most. With `repeat`, it starts over each time it ends. Put `pace=60` first to have 60 of the meter's seconds pass in each real one. The pace is from 1 to 3,600.
+
+- **Time.** Second k falls due k ÷ pace real seconds after the start, whatever happens to the computer's date. Every request finds the seconds that are due counted, and no others.
+- **Pulses.** Each second adds km/h × calibration ÷ 3,600 pulses. The whole ones are judged like any others, and the fraction carries to the next second. So a leg at 900 km/h is implausible, and so are some seconds at exactly 200 if that isn't a whole number of pulses.
+- **Changing speed.** A new `DRIVE` replaces the route, the pace and the repeating. It takes over the unfinished second and pulse, so a speed slider loses no time or distance. After a stop, a drive starts with neither.
+- **Asking.** `kmh` is the speed of the second under way, and `seconds` counts from the latest route.
+- **Stopping.** The status is then `parked`, `finished`, `ride_too_long` or `clock_at_end`. The last two mean that a second fell due that would have taken a ride past 30 days or the clock past the year 9999, and it wasn't counted. An open ride stays open.
+
 ## How it charges
-**Time passes only with the pulses.** `PULSES` gives the wheel's count for each second, so a standing taxi sends zeros. For a ride in real time, send one count each second, from any connection.
+**Time passes only with the pulses,** which come from a drive or else from `PULSES`. That gives the wheel's count for each second, so a standing taxi sends zeros.
 
 Each second of a ride is treated by the first row that fits it:
 
@@ -61,6 +79,9 @@ A request is a line of words, ended by LF or CR LF. Its reply is one line, `OK �
 | `CLOCK 2027-01-07T21:55:00` | Sets the local time. The seconds are optional. It starts at noon on 2027-01-01. |
 | `TARIFF`, `CALIBRATION`, `CLOCK` | Shows that setting. |
 | `PULSES run …` | Lets up to a day pass, in a ride or not. `40` is a second with 40 pulses, and `40x60` is 60 such seconds. A count over 2^56 is refused. The reply counts this line's implausible seconds. |
+| `DRIVE [pace=N] [repeat] leg …` | Starts a drive, or replaces its route. It needs no tariff or ride. |
+| `DRIVE` | Shows the drive, or else how the last one stopped. A new server is `parked`. |
+| `PARK` | Stops the drive, if there is one, and replies as `DRIVE` alone does. |
 | `HIRE` | Opens a ride, and gives its number. |
 | `PAUSE`, `RESUME` | Stops or restarts the charging. Either can be repeated. |
 | `EXTRA name rupees` | Adds an item to the open ride. A name has up to 64 ASCII letters, digits, `-` and `_`. |
@@ -82,6 +103,7 @@ If a reply is lost, ask for `RECEIPT` or `CLOCK` before you send `EXTRA` or `PUL
 | `no_tariff` | No tariff has been loaded. |
 | `no_ride` | No ride is open, or for `RECEIPT`, there has never been one. |
 | `ride_open` | A setting or `HIRE` has to wait until the ride has ended. |
+| `driving` | `PULSES`, or setting the clock or the calibration, has to wait until the drive has stopped. `bad_argument` and `ride_open` come first. |
 | `ride_too_long` | The pulses would take the ride past 30 days. |
 | `too_many_extras` | The ride already has 100. |
 | `clock_at_end` | The pulses would take the clock past the year 9999. |
@@ -99,21 +121,32 @@ The proofs begin with a command that has been parsed, and end with the meter's n
 - The same seconds of pulses leave the same meter, and so the same receipt, however they're split into runs and lines, as long as each line is accepted.
 - The tariff and the calibration can't change while a ride is open, and the clock can't be set.
 - A ride starts at the flag fall. `PAUSE`, `RESUME` and `END` leave its fare alone, and an extra adds exactly its amount, under its own name.
-- Each setting changes only by its own command, and the clock with the pulses too. Only `HIRE`, `PAUSE`, `RESUME` and `END` change a ride's status, and only `EXTRA` changes an open ride's extras.
+- Each setting changes only by its own command, and the clock with the pulses too, whether they're sent or driven. Only `HIRE`, `PAUSE`, `RESUME` and `END` change a ride's status, and only `EXTRA` changes an open ride's extras.
 - An open ride's fare never goes down. An ended ride doesn't change until the next `HIRE` replaces it.
 - Once parsed, a command is refused exactly when:
   - it's `HIRE` or changes a setting, and a ride is open
+  - it's `PULSES` or sets the clock or the calibration, during a drive
   - it's `PAUSE`, `RESUME`, `EXTRA` or `END`, and no ride is open
   - it's `HIRE`, and there's no tariff
   - it would pass the limit on extras, on a ride's length or on the clock
 - A refused command changes nothing. For `PULSES`, that's proved only of the run that was refused: undoing the line's earlier runs is only tested.
 - No sum of money overflows.
 
-Polling can't change a fare, because the compiler gives `FARE` and `RECEIPT` a meter that they can only read.
+A drive's seconds are counted by catching the meter up with real time, before each request. That the server does so, and with the right time, is only tested.
+
+- Catching up counts all of a drive's seconds that are due and no others, unless it meets a limit, and then it stops at the last second that fits, for the right reason. A route that doesn't repeat finishes after its last second. With no drive, catching up changes nothing.
+- Those seconds have the pulses that "A drive" gives, at any pace, and leave the same ride and clock as those pulses would by `PULSES`. With the fraction that's carried, they come to exactly the distance driven.
+- Catching up any number of times leaves the same meter as catching up once, at the last of those times.
+- A new route takes over exactly the unfinished second and pulse, and any other drive starts with neither.
+- During a drive, no command moves the clock or changes the calibration. No command but `DRIVE` and `PARK` changes a drive, and those two leave the ride alone.
+
+Apart from catching up, polling can't change a fare, because the compiler gives `FARE` and `RECEIPT` a meter that they can only read.
 
 ## What's only tested
-- Reading requests, including how numbers may be written and the limit of a day for a line of pulses, and printing replies and receipts. That includes which reason a refusal gives, and the count in the reply to `PULSES`. Generated rides, with various nights or none, are compared with a plain model, reply by reply, both directly and through the server.
+- Reading requests, including how numbers may be written, the limit of a day for a line of pulses or a route, and turning legs into seconds, and printing replies and receipts. That includes which reason a refusal gives, and the count in the reply to `PULSES`. Generated rides, with various nights or none, are compared with a plain model, reply by reply, both directly and through the server.
 - That the server keeps an accepted command's changes, and drops the whole of a line of pulses that's refused partway.
+- That the server catches up before every request, even one that's then refused, and that the computer's date plays no part. Generated drives are compared directly with a plain model that ticks each millisecond, and examples go through the server.
+- That a request after a long silence is answered within a second. The most work is a whole ride of 30 days, which `slow/long_silence.py` tries in 12 minutes.
 - Connections: overlong and unfinished lines, the silent hour, the 30 seconds for a line, a full server, many lines sent at once, clients that act at the same time, and shutting down.
 
 That a ride's number stays within 2^56 is checked at run time.
