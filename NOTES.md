@@ -1,9 +1,9 @@
 # Notes
 
 ## Open questions
-- **Should a drive go on while the computer is asleep?** It follows the system's steady clock, so
-  that changing the date can't affect it. On Linux that clock stands still during sleep, so a drive
-  carries on from where it was. It does catch up if only the server's process was held up.
+- **How should a receipt show the minimum fare?** The ticket doesn't say, and the items have to add
+  up to the fare. So a ride that's short of the minimum has one more item, `minimum_top_up`, for
+  the difference, and the others keep their own amounts. An app has to be ready for that new name.
 
 ## What must always hold
 1. I never pay for both time and distance for the same moment: it's time in slow traffic, and
@@ -20,6 +20,8 @@
    anyone asks.
 10. No second of a drive is lost, counted twice or counted early, even around a refused request.
 11. During a drive, nothing else moves the clock or changes the calibration.
+12. I never pay less than the minimum plus my extras.
+13. Once my ride has reached the minimum by itself, the minimum costs me nothing.
 
 ## Other rules
 - A ride stays open when the app disconnects, and any connection can end it.
@@ -37,12 +39,15 @@
 - A night's two times must differ. For one set of rates around the clock, leave the night out.
 - A receipt leaves out a distance or time item that no second was charged to, and keeps one that
   comes to 0 rupees. Extras come last, in the order they were added, and can't be removed.
+- A ride has reached the minimum when its flag fall and its rounded items for distance and time come
+  to at least that much. Parts of a rupee don't count toward it.
 - A receipt's meters are the distance that was charged for, rounded down. They leave out slow
   traffic and pauses.
 - A distance is priced by its pulses, and not by the rounded meters: 19.17 m at 52.50 shows as
   `meters=19` and costs 1 rupee, though 19 m would cost 0.
 - The clock can be set to any time from 1970 on, even an earlier one than it shows.
 - Ride numbers start again at 1 when the server restarts.
+- A drive needn't go on while the computer is asleep.
 - A drive's second is counted whole, as things stand when it falls due. So a pause that begins and
   ends within one second frees nothing, and a new route gives its speed to all of the second that's
   under way.
