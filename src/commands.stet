@@ -145,6 +145,7 @@ fn tariff_fields(tariff: Tariff) -> Text {
     fields.add(" {rate_fields(night.rates, prefix: "night_")}")
   }
 
+  if tariff.minimum > 0 { fields.add(" minimum={tariff.minimum}") }
   fields
 }
 

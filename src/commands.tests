@@ -428,6 +428,52 @@ test "a distance is priced by its pulses, and not by the receipt's rounded meter
   expect meter.send("RECEIPT").ends_with("\nitem=day_distance meters=19 per_km=52.50 rupees=1")
 }
 
+// ## Minimum fares
+
+const minimum_tariff: Text = "TARIFF minimum=150 flag_fall=100 slow_kmh=10 per_km=40 per_minute=6"
+  + " night=22:00-06:00 night_per_km=52.50 night_per_minute=9"
+
+test "a minimum may be given in any position, and is shown last" {
+  var words = minimum_tariff.replace(" minimum=150", "").words().map(word => "{word}")
+  words.insert(each(1..=8), "minimum=150")
+  var meter = meter_after([words.join(" ")])
+  expect meter.send("TARIFF")
+    == "OK flag_fall=100 slow_kmh=10 per_km=40.00 per_minute=6.00 night=22:00-06:00"
+      + " night_per_km=52.50 night_per_minute=9.00 minimum=150"
+}
+
+test "each tariff has its own minimum, which is 0 if it's left out, and isn't shown then" {
+  (added, shown) = each(
+    ("", ""),
+    (" minimum=0", ""),
+    (" minimum=1", " minimum=1"),
+    (" minimum=080", " minimum=80"),
+    (" minimum=100000", " minimum=100000"),
+  )
+  var meter = meter_after([minimum_tariff, "{day_tariff}{added}"])
+  expect meter.send("TARIFF") == "OK flag_fall=100 slow_kmh=10 per_km=40.00 per_minute=6.00{shown}"
+}
+
+test "a bad minimum is refused, and so is a minimum with no tariff around it" {
+  line = each(
+    "{day_tariff} minimum=100001",
+    "{day_tariff} minimum=-1",
+    "{day_tariff} minimum=150.50",
+    "{day_tariff} minimum=150.00",
+    "{day_tariff} minimum=+150",
+    "{day_tariff} minimum=1e2",
+    "{day_tariff} minimum=",
+    "{day_tariff} minimum",
+    "{day_tariff} minimum=150 minimum=150",
+    "{night_tariff} night_minimum=150",
+    "TARIFF minimum=150",
+  )
+  var meter = meter_after([minimum_tariff])
+  before = meter.send("TARIFF")
+  expect meter.send(line) == "ERR bad_argument"
+  expect meter.send("TARIFF") == before
+}
+
 // ## Limits
 
 test "the dearest ride that the limits allow is charged exactly, and can still be ended" {

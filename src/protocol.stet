@@ -130,6 +130,7 @@ fn parse_tariff(words: [Str]) -> Tariff {
     slow_kmh: Speed.of(parse_number(fields.remove("slow_kmh"))) else fail Refusal.bad_argument,
     day_rates: parse_rates(edit fields, prefix: ""),
     night: if fields.unread.has("night") { parse_night(edit fields) } else { none },
+    minimum: if fields.unread.has("minimum") { parse_fee(fields.remove("minimum")) } else { 0 },
   }
 
   if not fields.unread.is_empty() { fail Refusal.bad_argument }

@@ -22,6 +22,7 @@ pub data Tariff {
   slow_kmh: Speed,  // Below this speed, traffic is slow.
   day_rates: Rates,
   night: Night?,
+  minimum: Fee,  // The least that a ride costs, before its extras.
 }
 
 // Returns whether the second that begins then is charged at the night rates.
