@@ -132,6 +132,7 @@ fn service_fields(service: Service) -> Text {
       "item={period.name}_distance meters={meters} per_km={per_km}"
     :time(period, seconds, per_minute) =>
       "item={period.name}_time seconds={seconds} per_minute={per_minute}"
+    :minimum_top_up => "item=minimum_top_up"
     :extra(name) => "item=extra name={name}"
   }
 }

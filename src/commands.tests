@@ -474,6 +474,72 @@ test "a bad minimum is refused, and so is a minimum with no tariff around it" {
   expect meter.send("TARIFF") == before
 }
 
+test "a short ride costs the minimum from HIRE on, and its receipt has the difference" {
+  var meter = meter_after([minimum_tariff, "HIRE"])
+  expect meter.send("FARE") == "OK status=hired ride=1 fare=150 seconds=0 implausible_seconds=0"
+  expect meter.send("PULSES 0x30 25x60 0x20") == "OK implausible_seconds=0"
+  expect meter.send("END") == "OK status=ended ride=1 fare=150 seconds=110 implausible_seconds=0"
+  expect meter.send("RECEIPT") == """
+    OK items=4 status=ended ride=1 fare=150 seconds=110 implausible_seconds=0 paused_seconds=0 started=2027-01-01T12:00:00
+    item=flag_fall rupees=100
+    item=day_distance meters=416 per_km=40.00 rupees=16
+    item=day_time seconds=50 per_minute=6.00 rupees=5
+    item=minimum_top_up rupees=29
+    """
+}
+
+test "the top-up leaves the receipt as soon as the ride reaches the minimum" {
+  var meter = meter_after([minimum_tariff, "HIRE", "PULSES 90x49"])
+  expect meter.send("RECEIPT").ends_with(" rupees=49\nitem=minimum_top_up rupees=1")
+  _ = meter.send("PULSES 90")
+  expect meter.fare() == 150
+  expect meter.send("RECEIPT").ends_with("\nitem=day_distance meters=1250 per_km=40.00 rupees=50")
+  _ = meter.send("PULSES 90")
+  expect meter.send("RECEIPT") == """
+    OK items=2 status=hired ride=1 fare=151 seconds=51 implausible_seconds=0 paused_seconds=0 started=2027-01-01T12:00:00
+    item=flag_fall rupees=100
+    item=day_distance meters=1275 per_km=40.00 rupees=51
+    """
+}
+
+test "parts of a rupee don't count toward the minimum" {
+  var meter = meter_after([minimum_tariff, "HIRE", "PULSES 90x49 89 0x9"])  // That's 150.89 rupees.
+  expect meter.fare() == 150
+  expect meter.send("RECEIPT").ends_with("\nitem=minimum_top_up rupees=1")
+}
+
+test "an extra is on top of the minimum, and never counts toward it" {
+  var meter = meter_after([minimum_tariff, "HIRE", "PULSES 90x20", "EXTRA toll 60"])
+  expect meter.fare() == 210
+  expect meter.send("RECEIPT")
+    .ends_with("\nitem=minimum_top_up rupees=30\nitem=extra name=toll rupees=60")
+  _ = meter.send("PULSES 90x40")
+  expect meter.send("END") == "OK status=ended ride=1 fare=220 seconds=60 implausible_seconds=0"
+}
+
+test "a ride with no pulses costs the flag fall or the minimum, whichever is more" {
+  (added, fare) = each(
+    ("", 100),
+    (" minimum=0", 100),
+    (" minimum=80", 100),
+    (" minimum=100", 100),
+    (" minimum=101", 101),
+    (" minimum=100000", 100_000),
+  )
+  var meter = meter_after([minimum_tariff, "{day_tariff}{added}", "HIRE"])
+  expect meter.send("END") == "OK status=ended ride=1 fare={fare} seconds=0 implausible_seconds=0"
+}
+
+test "a ride keeps the minimum that it was hired with, even after it has ended" {
+  change = each("{day_tariff}", "{day_tariff} minimum=500")
+  var meter = meter_after([minimum_tariff, "HIRE", "PULSES 90x20"])
+  expect meter.send(change) == "ERR ride_open"
+  expect meter.send("END").contains(" fare=150 ")
+  final = meter.send("RECEIPT")
+  expect meter.send(change) == "OK"
+  expect meter.send("RECEIPT") == final
+}
+
 // ## Limits
 
 test "the dearest ride that the limits allow is charged exactly, and can still be ended" {

@@ -403,6 +403,17 @@ test "a drive stops when a ride reaches 30 days, and the ride can still be ended
   })
 }
 
+test "a driven ride has the minimum too, and its day and night both count toward it" {
+  with_server(() => {
+    with_minimum = "{night_tariff} minimum=150"
+    setup: List<Str> = [with_minimum, "CLOCK 2027-01-07T21:59:30", "HIRE"]
+    wait_until(start_drive(setup, "pace=600 90x40"), 1s)
+    expect send("app", "FARE") == "OK status=hired ride=1 fare=150 seconds=40 implausible_seconds=0"
+    expect send("wheel", "PULSES 90x10") == "OK implausible_seconds=0"
+    expect send("app", "FARE") == "OK status=hired ride=1 fare=156 seconds=50 implausible_seconds=0"
+  })
+}
+
 test "changing the computer's date doesn't affect a drive" {
   change = each(-24h, 24h)
   with_server(() => {

@@ -10,6 +10,7 @@ pub type Service =
   | flag_fall
   | distance(period: Period, meters: Int, per_km: Rate)
   | time(period: Period, seconds: Int, per_minute: Rate)
+  | minimum_top_up
   | extra(name: ExtraName)
 
 pub data Item { service: Service, rupees: Int }
@@ -32,6 +33,11 @@ pub fn items(ride: Ride) -> List<Item> {
   var listed: List<Item> = [Item { service: :flag_fall, rupees: ride.tariff.flag_fall }]
   listed.append(metered_items(:day, ride.day, ride.tariff.day_rates, ride.calibration))
   listed.append(metered_items(:night, ride.night, ride.tariff.night_rates(), ride.calibration))
+  top_up = ride.top_up()
+  if top_up > 0 {
+    listed.push(Item { service: :minimum_top_up, rupees: top_up })
+  }
+
   listed.append(ride.extras.map(extra => Item {
     service: :extra(extra.name),
     rupees: extra.rupees,
@@ -82,6 +88,7 @@ spec fn is_owed(item: Item, ride: Ride) -> Bool {
       and per_minute == rates_in(period, ride.tariff).per_minute
       and seconds == usage_in(period, ride).slow_seconds
       and item.rupees == seconds * per_minute.units / (100 * 60)
+    :minimum_top_up => item.rupees > 0 and item.rupees == ride.top_up()
     :extra(name) => ride.extras.any(extra => extra.name == name and extra.rupees == item.rupees)
   }
 }

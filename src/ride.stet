@@ -63,11 +63,18 @@ pub fn Ride.fare(self) -> Int {
   claim result
     == @tariff.flag_fall + day_metered + night_metered + @extras.sum(extra => extra.rupees)
 
+  @metered_fare() + @top_up() + @extras.sum(extra => extra.rupees)
+}
+
+// What the flag fall, the distance and the time come to.
+fn Ride.metered_fare(self) -> Int {
   @tariff.flag_fall
     + @day.charge(@tariff.day_rates, @calibration)
     + @night.charge(@tariff.night_rates(), @calibration)
-    + @extras.sum(extra => extra.rupees)
 }
+
+// How far the ride is short of the minimum. Extras don't count toward that.
+pub fn Ride.top_up(self) -> Int { max(@tariff.minimum - @metered_fare(), 0) }
 
 fn Ride.check_open(self) {
   if not @is_open() { fail Refusal.no_ride }
