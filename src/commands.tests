@@ -1,4 +1,4 @@
-import ./model { Model, PulsesPerKm, Script, TimedAction }
+import ./model { Model, Prices, PulsesPerKm, Rupees, Script, Step, TimedAction }
 
 // Handles a line as talk.stet does, but with no connection. `at` is the real time.
 fn Meter.send(edit self, line: Str, at: Duration = 0s) -> Text {
@@ -729,6 +729,30 @@ test "polling every second gives the same receipt as never polling" (script: Scr
   }
 
   expect polled.send("RECEIPT") == quiet.send("RECEIPT")
+}
+
+test "a ride that has reached the minimum gets the replies that it would with none" (
+  script: Script,
+  minimum: Rupees,
+) {
+  var with_minimum = Meter(), without = Meter()
+  for step in script.all_steps() {
+    if step is :load(prices) {
+      _ = with_minimum.send(Step.load(Prices { ..prices, minimum }).request())
+      _ = without.send(Step.load(Prices { ..prices, minimum: none }).request())
+    } else {
+      _ = with_minimum.send(step.request())
+      _ = without.send(step.request())
+    }
+
+    latest = without.ride else continue
+    extras = latest.extras.sum(extra => extra.rupees)
+    if without.fare() - extras >= minimum {
+      for query in ["FARE", "RECEIPT"] { expect with_minimum.send(query) == without.send(query) }
+    } else {
+      expect with_minimum.fare() == minimum + extras
+    }
+  }
 }
 
 test "drives agree with a plain model, whenever the requests come" (

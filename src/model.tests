@@ -1,7 +1,13 @@
 // A slow, plain meter, which shares no code with the real one. It writes down every second of a
 // ride, and works the bill out afresh each time.
 
-pub data Prices { flag_fall: Rupees, slow_kmh: Int where 1 <= it <= 200, day: Rates, night: Night? }
+pub data Prices {
+  flag_fall: Rupees,
+  slow_kmh: Int where 1 <= it <= 200,
+  day: Rates,
+  night: Night?,
+  minimum: Rupees?,
+}
 
 pub data Rates { km_paisa: Paisa, minute_paisa: Paisa }
 
@@ -72,7 +78,7 @@ pub fn Action.request(self) -> Text {
 
 pub fn Step.request(self) -> Text {
   match self {
-    :load(prices) => "TARIFF {prices.fields()}"
+    :load(prices) => "TARIFF {prices.fields()}{if prices.minimum == 0 { " minimum=0" } else { "" }}"
     :calibrate(pulses) => "CALIBRATION {pulses}"
     :set_clock(edge, seconds) => "CLOCK {date_and_time(edge.on_the_7th() - seconds)}"
     :pulses(runs) => pulses_line(runs)
@@ -92,10 +98,11 @@ fn pulses_line(runs: [Run]) -> Text {
 fn Prices.fields(self) -> Text {
   by_day = "flag_fall={@flag_fall} slow_kmh={@slow_kmh} per_km={price(@day.km_paisa)}"
     + " per_minute={price(@day.minute_paisa)}"
-  night = @night else return by_day
+  minimum = if @minimum is some(least) and least != 0 { " minimum={least}" } else { "" }
+  night = @night else return by_day + minimum
   "{by_day} night={hh_mm(night.from.minute)}-{hh_mm(night.until.minute)}"
     + " night_per_km={price(night.rates.km_paisa)}"
-    + " night_per_minute={price(night.rates.minute_paisa)}"
+    + " night_per_minute={price(night.rates.minute_paisa)}{minimum}"
 }
 
 fn price(paisa: Int) -> Text { "{paisa / 100}.{(paisa % 100).zero_pad(2)}" }
@@ -282,6 +289,11 @@ fn Trip.bill(self) -> List<Line> {
   var bill: List<Line> = [Line { words: "flag_fall", rupees: @prices.flag_fall }]
   bill.append(@metered("day", @prices.day))
   if @prices.night is some(night) { bill.append(@metered("night", night.rates)) }
+  so_far = bill.sum(line => line.rupees)
+  if @prices.minimum is some(least) and so_far < least {
+    bill.push(Line { words: "minimum_top_up", rupees: least - so_far })
+  }
+
   bill + @extras.map(rupees => Line { words: "extra name=toll", rupees })
 }
 

@@ -79,6 +79,28 @@ def largest_ride(_server):
     assert sum(rupees) == int(head["fare"])
 
 
+def longest_receipt(_server):
+    """Thirty days that fall short of the highest minimum, with every kind of item."""
+    app = Client()
+    app.expect(
+        "TARIFF minimum=100000 flag_fall=100 slow_kmh=10 per_km=1 per_minute=1"
+        " night=22:00-06:00 night_per_km=2 night_per_minute=2"
+    )
+    app.expect("HIRE", "OK ride=1")
+    for _ in range(30):
+        app.expect("PULSES" + " 0x1800 60x1800" * 24, "OK implausible_seconds=0")
+    for _ in range(100):
+        app.expect(f"EXTRA {'x' * 64} 100000")
+    app.expect("END", "OK status=ended ride=1 fare=10100000 seconds=2592000 implausible_seconds=0")
+
+    # Each hour has 30 km and 30 slow minutes, so each of the four items comes to 14,400 rupees.
+    app.send("RECEIPT")
+    head, *items = app.hang_up().splitlines()
+    assert head.startswith("OK items=106 "), head
+    rupees = [int(item.split("rupees=")[1]) for item in items]
+    assert rupees == [100] + [14400] * 4 + [42300] + [100000] * 100, rupees
+
+
 def replayed_ride(_server):
     """An hour's lines all count if they're sent at once, and the client then reads to the end."""
     app = Client()
@@ -181,6 +203,7 @@ def with_server(check, before_start=None):
 
 with_server(many_clients)
 with_server(largest_ride)
+with_server(longest_receipt)
 with_server(replayed_ride)
 with_server(real_time_drive)
 with_server(largest_routes)
