@@ -190,7 +190,8 @@ spec fn is_carried_out(before: Meter, command: Command, at: MonotonicTime, after
       and hired.status is :hired
       and hired.seconds == 0
       and hired.extras.size == 0
-      and before.tariff?.flag_fall == hired.fare()
+      and before.tariff is some(loaded)
+      and hired.fare() == max(loaded.flag_fall, loaded.minimum)
     :pause => after.ride?.status == :paused and is_free
     :resume => after.ride?.status == :hired and is_free
     :add_extra(extra) => has_same_counts

@@ -42,6 +42,12 @@ pub type Meter {
         and after.fare() >= before.fare()
     }
   }
+  // A ride that has reached the minimum by itself never falls short of it again.
+  claim every method {
+    if old @ride is some(before) and before.is_open() {
+      @ride is some(after) and after.metered_fare() >= before.metered_fare()
+    }
+  }
   // An ended ride stays exactly as it is, until the next one takes its place.
   claim every method {
     if old @ride is some(before) and not before.is_open() {
@@ -113,9 +119,9 @@ pub fn Meter.hire(edit self) -> Int {
     result == (old @ride?.number else 0) + 1 and @ride?.number == result
   }
 
-  // A ride starts at the flag fall, with nothing left over from the last one.
+  // A ride starts at the flag fall or the minimum, with nothing left over from the last one.
   claim if succeeds {
-    @tariff is some(loaded) and @shown_fare() == loaded.flag_fall
+    @tariff is some(loaded) and @shown_fare() == max(loaded.flag_fall, loaded.minimum)
   }
 
   claim if succeeds {

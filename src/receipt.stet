@@ -24,10 +24,13 @@ pub fn items(ride: Ride) -> List<Item> {
   claim every item in result { is_owed(item, ride) }
 
   // The flag fall comes first and the extras last, with an item between for each kind of usage.
+  // A ride that's short of the minimum has a top-up too, just before the extras.
   spec metered_count = kinds_used(ride.day) + kinds_used(ride.night)
-  claim result.size == 1 + metered_count + ride.extras.size and result[0].service is :flag_fall
+  spec extras_at = 1 + metered_count + if shortfall(ride) > 0 { 1 } else { 0 }
+  claim result.size == extras_at + ride.extras.size and result[0].service is :flag_fall
+  claim if shortfall(ride) > 0 { result[extras_at - 1].service is :minimum_top_up }
   claim every at, extra in ride.extras {
-    result[1 + metered_count + at] == Item { service: :extra(extra.name), rupees: extra.rupees }
+    result[extras_at + at] == Item { service: :extra(extra.name), rupees: extra.rupees }
   }
 
   var listed: List<Item> = [Item { service: :flag_fall, rupees: ride.tariff.flag_fall }]
@@ -88,10 +91,12 @@ spec fn is_owed(item: Item, ride: Ride) -> Bool {
       and per_minute == rates_in(period, ride.tariff).per_minute
       and seconds == usage_in(period, ride).slow_seconds
       and item.rupees == seconds * per_minute.units / (100 * 60)
-    :minimum_top_up => item.rupees > 0 and item.rupees == ride.top_up()
+    :minimum_top_up => item.rupees > 0 and item.rupees == shortfall(ride)
     :extra(name) => ride.extras.any(extra => extra.name == name and extra.rupees == item.rupees)
   }
 }
+
+spec fn shortfall(ride: Ride) -> Int { ride.tariff.minimum - ride.metered_fare() }
 
 spec fn usage_in(period: Period, ride: Ride) -> Usage {
   if period is :night { ride.night } else { ride.day }

@@ -40,7 +40,7 @@ pub fn Ride.new(
   calibration: Calibration,
   started: LocalTime,
 ) -> Ride {
-  claim result.fare() == tariff.flag_fall
+  claim result.fare() == max(tariff.flag_fall, tariff.minimum)
 
   Ride { number, tariff, calibration, started }
 }
@@ -54,20 +54,28 @@ pub fn Ride.is_open(self) -> Bool {
 
 // In whole rupees.
 pub fn Ride.fare(self) -> Int {
+  spec extras = @extras.sum(extra => extra.rupees)
+  claim result == max(@tariff.minimum, @metered_fare()) + extras
+
+  // I never pay less than the minimum plus my extras.
+  claim result >= @tariff.minimum + extras
+
+  // Once my ride has reached the minimum by itself, the minimum costs me nothing.
+  claim if @metered_fare() >= @tariff.minimum { result == @metered_fare() + extras }
+
+  @metered_fare() + @top_up() + @extras.sum(extra => extra.rupees)
+}
+
+// What the flag fall, the distance and the time come to.
+pub fn Ride.metered_fare(self) -> Int {
   // The day's usage is priced at the day rates, and the night's at the night rates.
   spec at_night = if @tariff.night is some(night) { night.rates } else { @tariff.day_rates }
   spec day_metered = @day.pulses * @tariff.day_rates.per_km.units / (100 * @calibration)
     + @day.slow_seconds * @tariff.day_rates.per_minute.units / (100 * 60)
   spec night_metered = @night.pulses * at_night.per_km.units / (100 * @calibration)
     + @night.slow_seconds * at_night.per_minute.units / (100 * 60)
-  claim result
-    == @tariff.flag_fall + day_metered + night_metered + @extras.sum(extra => extra.rupees)
+  claim result == @tariff.flag_fall + day_metered + night_metered
 
-  @metered_fare() + @top_up() + @extras.sum(extra => extra.rupees)
-}
-
-// What the flag fall, the distance and the time come to.
-fn Ride.metered_fare(self) -> Int {
   @tariff.flag_fall
     + @day.charge(@tariff.day_rates, @calibration)
     + @night.charge(@tariff.night_rates(), @calibration)
@@ -107,7 +115,7 @@ pub fn Ride.count_pulses(edit self, run: Run) {
     tally.has_counted(old self, tally.steady(run.pulses, run.seconds), self)
   }
 
-  claim @fare() >= old @fare()
+  claim @fare() >= old @fare() and @metered_fare() >= old @metered_fare()
 
   // No second is charged for both time and distance.
   claim @charged_seconds() == old @charged_seconds() or @charged_pulses() == old @charged_pulses()
@@ -122,7 +130,7 @@ pub fn Ride.count_pulses(edit self, run: Run) {
     invariant tally.has_counted(old self, tally.steady(run.pulses, done), self)
 
     // The proof is much quicker when it takes the fare one second at a time.
-    invariant @fare() >= old @fare()
+    invariant @metered_fare() >= old @metered_fare()
 
     @count_second(run.pulses)
   }
@@ -135,7 +143,7 @@ fn Ride.count_second(edit self, pulses: Size) {
   spec is_night = (old @tariff).is_night(old @started + old @seconds)
   claim if is_night { @day == old @day } else { @night == old @night }
   claim tally.of(self) == tally.after_second(old self, tally.of(old self), pulses)
-  claim @fare() >= old @fare()
+  claim @fare() >= old @fare() and @metered_fare() >= old @metered_fare()
 
   edit period = if @tariff.is_night(@started + @seconds) { @night } else { @day }
   if not wheel.is_plausible(pulses, @calibration) {
