@@ -67,17 +67,34 @@ Each second of a ride is treated by the first row that fits it:
 
 A second's speed comes from its own pulses alone. So with a low calibration, a steady speed near `slow_kmh` is charged partly by time and partly by distance.
 
-Night rates apply from the night's first time up to, but not including, its second. Distance and time, by day and by night, are four items. Each is worked out from the whole ride's exact count, and rounded down to whole rupees. The fare is those, the flag fall and the extras.
+Night rates apply from the night's first time up to, but not including, its second. Distance and time, by day and by night, are four items. Each is worked out from the whole ride's exact count, and rounded down to whole rupees. The fare is those and the flag fall, or the tariff's `minimum` if that's more, plus the extras.
+
+**The minimum** applies from `HIRE` on, by day and by night, and extras never count toward it. While a ride is short of it, the receipt has one more item for the difference, just before the extras. With `minimum=150` added to the tariff above:
+
+    > HIRE
+    OK ride=1
+    > PULSES 90x20
+    OK implausible_seconds=0
+    > EXTRA toll 60
+    OK
+    > RECEIPT
+    OK items=4 status=hired ride=1 fare=210 seconds=20 implausible_seconds=0 paused_seconds=0 started=2027-01-01T12:00:00
+    item=flag_fall rupees=100
+    item=day_distance meters=500 per_km=40.00 rupees=20
+    item=minimum_top_up rupees=30
+    item=extra name=toll rupees=60
+
+The top-up shrinks as the ride goes on, and is left out once the ride has reached the minimum by itself.
 
 ## The protocol
 A request is a line of words, ended by LF or CR LF. Its reply is one line, `OK …` or `ERR reason`, except that a receipt's first line is followed by `items` more. A refused request changes nothing.
 
 | Request | What it does |
 |-|-|
-| `TARIFF field=value …` | Loads a whole tariff. It needs `flag_fall`, `slow_kmh`, `per_km` and `per_minute`. For night rates, add `night`, `night_per_km` and `night_per_minute`. |
+| `TARIFF field=value …` | Loads a whole tariff. It needs `flag_fall`, `slow_kmh`, `per_km` and `per_minute`. For night rates, add `night`, `night_per_km` and `night_per_minute`. For a minimum fare, add `minimum`, which is 0 if it's left out. |
 | `CALIBRATION n` | Sets the pulses per kilometer, from 500 to 1,000,000. It starts at 3,600. |
 | `CLOCK 2027-01-07T21:55:00` | Sets the local time. The seconds are optional. It starts at noon on 2027-01-01. |
-| `TARIFF`, `CALIBRATION`, `CLOCK` | Shows that setting. |
+| `TARIFF`, `CALIBRATION`, `CLOCK` | Shows that setting. A tariff's `minimum` comes last, unless it's 0. |
 | `PULSES run …` | Lets up to a day pass, in a ride or not. `40` is a second with 40 pulses, and `40x60` is 60 such seconds. A count over 2^56 is refused. The reply counts this line's implausible seconds. |
 | `DRIVE [pace=N] [repeat] leg …` | Starts a drive, or replaces its route. It needs no tariff or ride. |
 | `DRIVE` | Shows the drive, or else how the last one stopped. A new server is `parked`. |
@@ -89,7 +106,7 @@ A request is a line of words, ended by LF or CR LF. Its reply is one line, `OK �
 | `FARE` | Shows the open ride, or else the last one. Its status is `hired`, `paused` or `ended`. Before the first ride, the reply is just `OK status=vacant`. |
 | `RECEIPT` | Itemizes the same ride. It's available until the next `HIRE`. |
 
-The flag fall and extras are whole rupees, and rates may have paisa. Each is from 0 to 100,000. `slow_kmh` is a whole number from 1 to 200.
+The flag fall, the minimum and extras are whole rupees, and rates may have paisa. Each is from 0 to 100,000. `slow_kmh` is a whole number from 1 to 200.
 
 A whole number is written in digits alone, so `+900` and `9e2` are refused. A rate is a decimal number, which may also have a sign, an exponent of up to three digits, and a point with digits on only one side: `40`, `42.75`, `40.`, `.5`, `+40`, `-0` and `1e2` are all rates. It has to come to whole paisa and is never rounded, so `40.500` is accepted and `40.125` is refused.
 
@@ -116,11 +133,12 @@ The proofs begin with a command that has been parsed, and end with the meter's n
 
 - No second is charged for both time and distance. Each is counted as the table above says, so pauses and implausible pulses are free.
 - A second is counted toward the night's items only in the tariff's night hours, and toward the day's only outside them.
-- The fare is the flag fall, the extras, the day's distance and time at the day rates, and the night's at the night rates. Each of those four is never more than its exact price, and is less than a rupee below it.
-- A receipt's items add up to the fare, and none is negative. A distance or time item has the ride's own meters or seconds and the tariff's rate for its period. The flag fall comes first, and the extras come last, in order.
+- By itself, a ride comes to the flag fall, the day's distance and time at the day rates, and the night's at the night rates. Each of those four is never more than its exact price, and is less than a rupee below it.
+- The fare is the greater of that and the minimum, plus the extras. So it's never less than the minimum plus the extras. Once a ride has reached the minimum by itself, the minimum adds nothing, and the ride never falls short of it again.
+- A receipt's items add up to the fare, and none is negative. A distance or time item has the ride's own meters or seconds and the tariff's rate for its period. The flag fall comes first, and the extras come last, in order. There's a top-up exactly when the ride is short of the minimum. It's for the difference, and comes just before the extras.
 - The same seconds of pulses leave the same meter, and so the same receipt, however they're split into runs and lines, as long as each line is accepted.
 - The tariff and the calibration can't change while a ride is open, and the clock can't be set.
-- A ride starts at the flag fall. `PAUSE`, `RESUME` and `END` leave its fare alone, and an extra adds exactly its amount, under its own name.
+- A ride starts at the flag fall, or at the minimum if that's more. `PAUSE`, `RESUME` and `END` leave its fare alone, and an extra adds exactly its amount, under its own name.
 - Each setting changes only by its own command, and the clock with the pulses too, whether they're sent or driven. Only `HIRE`, `PAUSE`, `RESUME` and `END` change a ride's status, and only `EXTRA` changes an open ride's extras.
 - An open ride's fare never goes down. An ended ride doesn't change until the next `HIRE` replaces it.
 - Once parsed, a command is refused exactly when:
@@ -143,7 +161,8 @@ A drive's seconds are counted by catching the meter up with real time, before ea
 Apart from catching up, polling can't change a fare, because the compiler gives `FARE` and `RECEIPT` a meter that they can only read.
 
 ## What's only tested
-- Reading requests, including how numbers may be written, the limit of a day for a line of pulses or a route, and turning legs into seconds, and printing replies and receipts. That includes which reason a refusal gives, and the count in the reply to `PULSES`. Generated rides, with various nights or none, are compared with a plain model, reply by reply, both directly and through the server.
+- Reading requests, including how numbers may be written, the limit of a day for a line of pulses or a route, and turning legs into seconds, and printing replies and receipts. That includes which reason a refusal gives, and the count in the reply to `PULSES`. Generated rides, with various nights and minimums or none, are compared with a plain model, reply by reply, both directly and through the server.
+- That a ride which has reached the minimum gets, to the letter, the fare and receipt that it would with no minimum.
 - That the server keeps an accepted command's changes, and drops the whole of a line of pulses that's refused partway.
 - That the server catches up before every request, even one that's then refused, and that the computer's date plays no part. Generated drives are compared directly with a plain model that ticks each millisecond, and examples go through the server.
 - That a request after a long silence is answered within a second. The most work is a whole ride of 30 days, which `slow/long_silence.py` tries in 12 minutes.
