@@ -48,7 +48,7 @@ To watch a fare tick in the app, give the meter a route. You can then disconnect
 A leg such as `40x180` is 180 seconds at 40 km/h, and `40` is one second. Speeds are whole numbers from 0 to 1,000, and a route lasts a day at most. With `repeat`, it starts over each time it ends. Put `pace=60` first to have 60 of the meter's seconds pass in each real one. The pace is from 1 to 3,600.
 
 - **Time.** Second k falls due k ÷ pace real seconds after the start, whatever happens to the computer's date. Every request finds the seconds that are due counted, and no others.
-- **Pulses.** Each second adds km/h × calibration ÷ 3,600 pulses. The whole ones are judged like any others, and the fraction carries to the next second. So a leg at 900 km/h is implausible, and so are some seconds at exactly 200 if that isn't a whole number of pulses.
+- **Pulses.** Each second adds km/h × calibration ÷ 3,600 pulses. The whole ones are judged like any others, and the fraction carries to the next second. So a leg at 900 km/h is implausible, and a leg at or just below 200 can have implausible seconds too, since a carried pulse makes its second seem faster. With the lowest calibration, that begins at 195 km/h.
 - **Changing speed.** A new `DRIVE` replaces the route, the pace and the repeating. It takes over the unfinished second and pulse, so a speed slider loses no time or distance. After a stop, a drive starts with neither.
 - **Asking.** `kmh` is the speed of the second under way, and `seconds` counts from the latest route.
 - **Stopping.** The status is then `parked`, `finished`, `ride_too_long` or `clock_at_end`. The last two mean that a second fell due that would have taken a ride past 30 days or the clock past the year 9999, and it wasn't counted. An open ride stays open.
@@ -129,7 +129,7 @@ If a reply is lost, ask for `RECEIPT` or `CLOCK` before you send `EXTRA` or `PUL
 | `server_full` | There's no room for the connection, which is closed. |
 
 ## What's proved
-The proofs begin with a command that has been parsed, and end with the meter's numbers and the receipt's list of items. Reading a request and printing its reply are only tested.
+The proofs cover the meter's numbers and the receipt's list of items. Reading a request, keeping its changes in the server and printing its reply are only tested. Here, a *command* is a well-formed request to change something, and not one that only asks, such as `FARE`.
 
 - No second is charged for both time and distance. Each is counted as the table above says, so pauses and implausible pulses are free.
 - A second is counted toward the night's items only in the tariff's night hours, and toward the day's only outside them.
@@ -139,21 +139,23 @@ The proofs begin with a command that has been parsed, and end with the meter's n
 - The same seconds of pulses leave the same meter, and so the same receipt, however they're split into runs and lines, as long as each line is accepted.
 - The tariff and the calibration can't change while a ride is open, and the clock can't be set.
 - A ride starts at the flag fall, or at the minimum if that's more. `PAUSE`, `RESUME` and `END` leave its fare alone, and an extra adds exactly its amount, under its own name.
-- Each setting changes only by its own command, and the clock with the pulses too, whether they're sent or driven. Only `HIRE`, `PAUSE`, `RESUME` and `END` change a ride's status, and only `EXTRA` changes an open ride's extras.
+- Only `TARIFF` changes the tariff, and only `CALIBRATION` changes the calibration. Only `CLOCK` and pulses, sent or driven, move the clock.
+- Only `HIRE`, `PAUSE`, `RESUME` and `END` change a ride's status, and only `EXTRA` changes an open ride's extras.
 - An open ride's fare never goes down. An ended ride doesn't change until the next `HIRE` replaces it.
-- Once parsed, a command is refused exactly when:
+- A command is refused exactly when one of these is true:
   - it's `HIRE` or changes a setting, and a ride is open
   - it's `PULSES` or sets the clock or the calibration, during a drive
   - it's `PAUSE`, `RESUME`, `EXTRA` or `END`, and no ride is open
   - it's `HIRE`, and there's no tariff
   - it would pass the limit on extras, on a ride's length or on the clock
-- A refused command changes nothing. For `PULSES`, that's proved only of the run that was refused: undoing the line's earlier runs is only tested.
+- A refused command changes nothing. But if a line of `PULSES` is refused partway, undoing its earlier runs is only tested.
 - No sum of money overflows.
 
-A drive's seconds are counted by catching the meter up with real time, before each request. That the server does so, and with the right time, is only tested.
+Before each request, the meter *catches up*: it counts the seconds of a drive that have fallen due. That the server always does this, and with the right time, is only tested. The rest is proved:
 
-- Catching up counts all of a drive's seconds that are due and no others, unless it meets a limit, and then it stops at the last second that fits, for the right reason. A route that doesn't repeat finishes after its last second. With no drive, catching up changes nothing.
-- Those seconds have the pulses that "A drive" gives, at any pace, and leave the same ride and clock as those pulses would by `PULSES`. With the fraction that's carried, they come to exactly the distance driven.
+- Until the drive stops, catching up counts all the seconds that are due, and no others. With no drive, it changes nothing.
+- A drive stops by itself only at the end of a route that doesn't repeat, at a ride's 30 days or at the clock's end. It counts every second up to there, and its status says which it was.
+- At any pace, a drive gives the pulses that are described under "A drive", and leaves the same ride and clock as they would by `PULSES`. Those pulses and the carried fraction come to exactly the distance driven.
 - Catching up any number of times leaves the same meter as catching up once, at the last of those times.
 - A new route takes over exactly the unfinished second and pulse, and any other drive starts with neither.
 - During a drive, no command moves the clock or changes the calibration. No command but `DRIVE` and `PARK` changes a drive, and those two leave the ride alone.
@@ -161,7 +163,7 @@ A drive's seconds are counted by catching the meter up with real time, before ea
 Apart from catching up, polling can't change a fare, because the compiler gives `FARE` and `RECEIPT` a meter that they can only read.
 
 ## What's only tested
-- Reading requests, including how numbers may be written, the limit of a day for a line of pulses or a route, and turning legs into seconds, and printing replies and receipts. That includes which reason a refusal gives, and the count in the reply to `PULSES`. Generated rides, with various nights and minimums or none, are compared with a plain model, reply by reply, both directly and through the server.
+- Reading requests, including how numbers may be written, the limit of a day for a line of pulses or a route, and turning legs into seconds, and printing replies and receipts. That includes which reason a refusal gives, the count in the reply to `PULSES`, and refusing to show a tariff or a receipt before there is one. Generated rides, with various nights and minimums or none, are compared with a plain model, reply by reply, both directly and through the server.
 - That a ride which has reached the minimum gets, to the letter, the fare and receipt that it would with no minimum.
 - That the server keeps an accepted command's changes, and drops the whole of a line of pulses that's refused partway.
 - That the server catches up before every request, even one that's then refused, and that the computer's date plays no part. Generated drives are compared directly with a plain model that ticks each millisecond, and examples go through the server.
