@@ -32,3 +32,45 @@ The rest were already known, and the ticket for drives left them as they are. Th
    `PULSES 40`, 819 were counted.
 4. **A request that's sent again counts again.** `EXTRA toll 60` twice adds 120. A second `END` ends
    the ride that someone else has hired since, which now costs the whole minimum.
+
+## 2027-01-07, at 9fb9c49
+**No bug was found.** This looked where the review above didn't, on the built server:
+
+- 600 rides that were hired and ended partway through a repeating drive, with odd calibrations and
+  minimums, some across the start or end of a night. Each fare and distance agreed with a separate
+  model, and a tariff that was loaded afterward didn't affect them.
+- A drive that ran for a real hour at pace 3,600, and one that was rerouted a million times. Both
+  kept time with a stopwatch. A silent connection was closed after 3,600.1 real seconds.
+- 150,000 generated rates and 100,000 dates, against separate parsers, with no disagreement. Nights
+  of one minute, and of all but one.
+- Commands as a connection's first line, split at every byte, or made to resemble HTTP. A stream
+  that was always in the middle of a line for 75 s. A line that was finished while the server was
+  suspended for 35 s.
+- A million lines whose replies went unread for 45 s, and 20,000 good lines ahead of a fatal one.
+  Every good line was counted and answered. So were a million polls, with SIGTERM among them.
+- A connection's limits on memory and processor time: 20,000 long routes of various shapes, 900
+  sent at once, 105,000 long receipts among routes, and a minute of unbroken work. 20,000
+  connections that were closed or reset left nothing behind.
+- Odd command lines, IPv6, other time zones, a second server on the same port, and a full server
+  whose clients never speak.
+
+### For the owner to decide
+Each follows README.md or NOTES.md, and could still hurt a user. The fares are on README.md's tariff,
+by day. The four questions above are still open.
+
+5. **Should a second in which the speed changes be split between the two speeds?** The ticket for
+   drives says that a speed slider loses no distance, but the last speed gets the whole second. After
+   `HIRE` and `DRIVE repeat 90`, send `DRIVE repeat 0` at 0.85 s and `DRIVE repeat 90` at 1.1 s, and
+   so on each second. In ten seconds the slider covers 190 m, and the receipt has no distance, with
+   `fare=101`. With the speeds swapped, it covers 60 m, and the receipt has 250 m, with `fare=110`.
+   That timing is the worst kind: one change affects just one second.
+6. **Should a ride be reachable after the next `HIRE`?** One client ends ride 1, and another hires.
+   The first one's late `EXTRA toll 60` gets `OK` and is charged to ride 2. Its `RECEIPT` shows ride
+   2, and ride 1's is gone for good.
+7. **Should an empty line close the connection?** Replaying `PULSES 90x60`, an empty line,
+   `PULSES 90x60` and `END` gives `ERR unknown_command` at the empty line. The ride stays open at
+   `fare=160`, where the whole file would end it at 220.
+8. **Should a line that takes 30 seconds get an error?** A pulse source whose output is buffered
+   sends blocks that can end in the middle of a line. After 4,096 bytes of `PULSES 40` lines, 409
+   were counted, and 30 s later the connection was closed with no reason given. At a line a second,
+   the next block would have been nearly seven minutes away.
