@@ -334,6 +334,48 @@ test "a ride has at most 100 extras" {
   expect meter.fare() == 200
 }
 
+// ## Naming a ride
+
+test "any whole number may name a ride, and only the open ride's is accepted" {
+  command = each("PAUSE", "RESUME", "EXTRA toll 60", "END")
+  other = each("0", "1", "3", "20", "72057594037927938", "18446744073709551618")
+  var meter = meter_after([day_tariff])
+  expect meter.send("{command} ride={other}") == "ERR no_ride"
+
+  meter = meter_after([day_tariff, "HIRE", "END", "HIRE", "PAUSE"])
+  expect meter.send("{command} ride={other}") == "ERR wrong_ride"
+  expect meter.send("{command} ride=002").starts_with("OK")
+}
+
+test "a badly named ride is a bad argument, whether or not a ride is open" {
+  command = each("PAUSE", "RESUME", "EXTRA toll 60", "END")
+  word = each(
+    "ride",
+    "ride=",
+    "ride=+1",
+    "ride=-1",
+    "ride=1.0",
+    "ride=1e0",
+    "ride=99999999999999999999x",
+    "RIDE=1",
+    "ride= 1",
+    "1",
+    "ride=1 ride=1",
+    "ride=1 more",
+  )
+  var vacant = Meter(), hired = meter_after([day_tariff, "HIRE"])
+  expect vacant.send("{command} {word}") == "ERR bad_argument"
+  expect hired.send("{command} {word}") == "ERR bad_argument"
+}
+
+test "wrong_ride comes after bad_argument, and before too_many_extras" {
+  var meter = meter_after([day_tariff, "HIRE"] + List.filled(100, "EXTRA bag 1"))
+  expect meter.send("EXTRA bag 100001 ride=2") == "ERR bad_argument"
+  expect meter.send("EXTRA bag ride=2") == "ERR bad_argument"
+  expect meter.send("EXTRA bag 1 ride=2") == "ERR wrong_ride"
+  expect meter.send("EXTRA bag 1 ride=1") == "ERR too_many_extras"
+}
+
 // ## Nights
 
 const night_tariff: Text = "{day_tariff} night=22:00-06:00 night_per_km=50 night_per_minute=9"

@@ -8,6 +8,7 @@ import ./model { Model, Script }
 with scenarios
 
 const tariff: Str = "TARIFF flag_fall=100 slow_kmh=10 per_km=40 per_minute=6"
+const night_tariff: Text = "{tariff} night=22:00-06:00 night_per_km=52.50 night_per_minute=9"
 
 fn with_server(scenario: fn()) {
   scenarios.run(main, settings: ["--listen", "127.0.0.1:8090"], scenario)
@@ -213,12 +214,51 @@ test "a ride outlives the app's connection, and half a line isn't run" {
   })
 }
 
+test "a late command that names its ride leaves the next passenger alone" {
+  with_server(() => {
+    expect send("app", "{night_tariff}\nHIRE") == "OK\nOK ride=1"
+    expect send("wheel", "PULSES 90x60") == "OK implausible_seconds=0"
+    expect send("app", "END ride=1")
+      == "OK status=ended ride=1 fare=160 seconds=60 implausible_seconds=0"
+    expect send("app", "EXTRA toll 60 ride=1") == "ERR no_ride"
+
+    expect send("app", "HIRE") == "OK ride=2"
+    for late in ["EXTRA toll 60", "PAUSE", "RESUME", "END"] {
+      expect_refusal("{late} ride=1", "wrong_ride")
+    }
+
+    expect send("app", "FARE") == "OK status=hired ride=2 fare=100 seconds=0 implausible_seconds=0"
+    for request in ["END ride=x", "END ride=", "EXTRA ride=2 toll 60", "FARE ride=2"] {
+      expect_refusal(request, "bad_argument")
+    }
+
+    for request in ["EXTRA toll 60", "PAUSE", "RESUME"] {
+      expect send("app", "{request} ride=2") == "OK"
+    }
+
+    expect send("app", "END ride=2")
+      == "OK status=ended ride=2 fare=160 seconds=0 implausible_seconds=0"
+  })
+}
+
 // With `only: []` there are no faults, and just the order of the server's tasks changes.
 test "of several clients that hire at once, only one gets a ride" {
   with_server(() => {
     expect send("owner", tariff) == "OK"
     replies = simulate(only: [], () => tasks.map_index(3, i => send("app-{i}", "HIRE")))
     expect replies.sorted() == ["ERR ride_open", "ERR ride_open", "OK ride=1"]
+  })
+}
+
+test "commands that name a ride, and race with the next HIRE, never reach the next ride" {
+  with_server(() => {
+    expect send("app", "{tariff}\nHIRE") == "OK\nOK ride=1"
+    requests = ["EXTRA toll 60 ride=1", "PAUSE ride=1", "END ride=1", "END ride=1\nHIRE"]
+    replies =
+      simulate(only: [], () => tasks.map_index(requests.size, i => send("app-{i}", requests[i])))
+    fare = if replies[0] == "OK" { 160 } else { 100 }
+    expect replies.count(reply => reply.starts_with("OK status=ended ride=1 fare={fare} ")) == 1
+    expect send("app", "FARE") == "OK status=hired ride=2 fare=100 seconds=0 implausible_seconds=0"
   })
 }
 
@@ -257,8 +297,6 @@ test "a line of pulses that races with a poll and with END is counted whole, or 
 }
 
 // ## Drives
-
-const night_tariff: Text = "{tariff} night=22:00-06:00 night_per_km=52.50 night_per_minute=9"
 
 // Loads `night_tariff`, sends the setup and starts a drive. Returns the moment just before that.
 fn start_drive(setup: [Str], route: Str) -> Checkpoint {
