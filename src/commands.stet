@@ -44,6 +44,11 @@ pub fn run(edit meter: Meter, command: Command, at: MonotonicTime) -> Text {
     meter.ride == before
   }
 
+  // A command that names its ride never changes another ride, or anything else.
+  claim if named_ride(command) is some(number) and old meter.ride?.number != number {
+    meter == old meter
+  }
+
   // During a drive, no command moves the clock or changes the calibration.
   claim if (old meter).motion is :driving(_) {
     meter.now == old meter.now and meter.calibration == old meter.calibration
@@ -55,10 +60,10 @@ pub fn run(edit meter: Meter, command: Command, at: MonotonicTime) -> Text {
     :set_clock(now) => meter.set_clock(now)
     :pulses(runs) => return count_pulses(edit meter, runs)
     :hire => return "OK ride={meter.hire()}"
-    :pause => meter.set_ride_status(:paused)
-    :resume => meter.set_ride_status(:hired)
-    :add_extra(extra) => meter.add_extra(extra)
-    :end => {
+    :pause(_) => meter.set_ride_status(:paused)
+    :resume(_) => meter.set_ride_status(:hired)
+    :add_extra(extra, _) => meter.add_extra(extra)
+    :end(_) => {
       meter.set_ride_status(:ended)
       return fare_reply(meter)
     }
@@ -163,9 +168,16 @@ spec fn is_allowed(meter: Meter, command: Command) -> Bool {
     :calibrate(_) | :set_clock(_) => not is_open and meter.motion is not :driving(_)
     :pulses(runs) => is_time_allowed(meter, runs)
     :hire => not is_open and meter.tariff is not none
-    :pause | :resume | :end => is_open
-    :add_extra(_) => is_open and meter.ride is some(open) and open.extras.size < 100
+    :pause(_) | :resume(_) | :end(_) => is_open
+    :add_extra(_, _) => is_open and meter.ride is some(open) and open.extras.size < 100
     :drive(_) | :park => true
+  }
+}
+
+spec fn named_ride(command: Command) -> Size? {
+  match command {
+    :pause(named) | :resume(named) | :add_extra(_, named) | :end(named) => named
+    :load_tariff(_) | :calibrate(_) | :set_clock(_) | :pulses(_) | :hire | :drive(_) | :park => none
   }
 }
 
@@ -192,13 +204,13 @@ spec fn is_carried_out(before: Meter, command: Command, at: MonotonicTime, after
       and hired.extras.size == 0
       and before.tariff is some(loaded)
       and hired.fare() == max(loaded.flag_fall, loaded.minimum)
-    :pause => after.ride?.status == :paused and is_free
-    :resume => after.ride?.status == :hired and is_free
-    :add_extra(extra) => has_same_counts
+    :pause(_) => after.ride?.status == :paused and is_free
+    :resume(_) => after.ride?.status == :hired and is_free
+    :add_extra(extra, _) => has_same_counts
       and after.shown_fare() == before.shown_fare() + extra.rupees
       and before.ride is some(without)
       and after.ride?.extras == without.extras + [extra]
-    :end => after.ride?.status == :ended and is_free
+    :end(_) => after.ride?.status == :ended and is_free
     :drive(route) => logbook.has_started(before.motion, route, at, after.motion)
     :park => if before.motion is :driving(current) {
       after.motion == :stopped(:parked, current.seconds)
@@ -213,8 +225,9 @@ spec fn leaves_the_rest(before: Meter, command: Command, after: Meter) -> Bool {
   (after.tariff == before.tariff or command is :load_tariff(_))
     and (after.calibration == before.calibration or command is :calibrate(_))
     and (after.now == before.now or command is :set_clock(_) | :pulses(_))
-    and (after.ride?.status == before.ride?.status or command is :hire | :pause | :resume | :end)
-    and (after.ride?.extras == before.ride?.extras or command is :hire | :add_extra(_))
+    and (after.ride?.status == before.ride?.status
+      or command is :hire | :pause(_) | :resume(_) | :end(_))
+    and (after.ride?.extras == before.ride?.extras or command is :hire | :add_extra(_, _))
     and (after.motion == before.motion or command is :drive(_) | :park)
     and (after.ride == before.ride or command is not :drive(_) | :park)
 }

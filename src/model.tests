@@ -27,6 +27,7 @@ pub table Edge | minute: Int {
 pub type Rupees = Int where 0 <= it <= 500
 pub type Paisa = Int where 0 <= it <= 20_000
 pub type PulsesPerKm = Int where 500 <= it <= 8_000
+pub type RideNumber = Int where 0 <= it <= 3
 pub type Span = Int where 1 <= it <= 180  // In seconds.
 
 pub data Run { count: Int where 0 <= it <= 300, seconds: Span }
@@ -44,6 +45,7 @@ pub type Step =
   | resume
   | extra(Rupees)
   | end
+  | for_ride(number: RideNumber, step: Step)  // The step's line, with ride=N as its last word.
 
 pub data Script { prices: Prices, starts_at_dusk: Bool, steps: List<Step> }
 
@@ -88,6 +90,7 @@ pub fn Step.request(self) -> Text {
     :resume => "RESUME"
     :extra(rupees) => "EXTRA toll {rupees}"
     :end => "END"
+    :for_ride(number, step) => "{step.request()} ride={number}"
   }
 }
 
@@ -137,6 +140,8 @@ fn Model.refusal(self, step: Step) -> Str? {
     :pause | :resume | :end | :extra(_) if not is_open => "no_ride"
     :extra(_) if @trip?.extras.size == 100 => "too_many_extras"
     :garbled_pulses(_) => "bad_argument"
+    :for_ride(_, named) if named is not :pause | :resume | :end | :extra(_) => "bad_argument"
+    :for_ride(number, _) if is_open and @trip?.number != number => "wrong_ride"
     else => none
   }
 }
@@ -163,6 +168,7 @@ pub fn Model.apply(edit self, step: Step) -> Text {
       @open_trip().status = "ended"
       return "OK {@open_trip().summary()}"
     }
+    :for_ride(_, named) => return @apply(named)
   }
 
   "OK"

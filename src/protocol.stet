@@ -14,16 +14,17 @@ pub type Request = query(Query) | command(Command)
 
 pub type Query = tariff | calibration | clock | fare | receipt | drive
 
+// A command for the open ride may give the number of the ride that it means.
 pub type Command =
   | load_tariff(Tariff)
   | calibrate(Calibration)
   | set_clock(LocalTime)
   | pulses(List<Run>)
   | hire
-  | pause
-  | resume
-  | add_extra(Extra)
-  | end
+  | pause(named_ride: Size?)
+  | resume(named_ride: Size?)
+  | add_extra(extra: Extra, named_ride: Size?)
+  | end(named_ride: Size?)
   | drive(Route)
   | park
 
@@ -40,10 +41,11 @@ pub fn parse(line: [u8]) -> Request {
     ["CLOCK", now] => :command(:set_clock(clock.parse(now) else fail Refusal.bad_argument))
     ["PULSES", _, ..] => :command(:pulses(parse_runs(words[1..])))
     ["HIRE"] => :command(:hire)
-    ["PAUSE"] => :command(:pause)
-    ["RESUME"] => :command(:resume)
-    ["EXTRA", name, rupees] => :command(:add_extra(parse_extra(name, rupees)))
-    ["END"] => :command(:end)
+    ["PAUSE", ..] => :command(:pause(parse_named_ride(words[1..])))
+    ["RESUME", ..] => :command(:resume(parse_named_ride(words[1..])))
+    ["EXTRA", name, rupees, ..] =>
+      :command(:add_extra(parse_extra(name, rupees), parse_named_ride(words[3..])))
+    ["END", ..] => :command(:end(parse_named_ride(words[1..])))
     ["FARE"] => :query(:fare)
     ["RECEIPT"] => :query(:receipt)
     ["DRIVE"] => :query(:drive)
@@ -70,6 +72,16 @@ fn parse_rate(word: Str) -> Rate {
 
 fn parse_extra(name: Str, rupees: Str) -> Extra {
   Extra { name: ExtraName.of(name) else fail Refusal.bad_argument, rupees: parse_fee(rupees) }
+}
+
+// The words are `[ride=N]`. N may be any whole number: one that's too large for a Size is read as
+// 2^56, which no server's rides reach.
+fn parse_named_ride(words: [Str]) -> Size? {
+  if words.is_empty() { return none }
+  [word] = words else fail Refusal.bad_argument
+  digits = word.strip_prefix("ride=") else fail Refusal.bad_argument
+  number = digits.parse_size_clamped() else fail Refusal.bad_argument
+  number
 }
 
 // ## Pulses
