@@ -22,10 +22,11 @@
 11. During a drive, nothing else moves the clock or changes the calibration.
 12. I never pay less than the minimum plus my extras.
 13. Once my ride has reached the minimum by itself, the minimum costs me nothing.
+14. A command that names its ride never changes another ride.
 
 ## Other rules
 - A ride stays open when the app disconnects, and any connection can end it.
-- Commands don't name their ride, so a late `EXTRA` applies to the next one.
+- `ride=N` takes any whole number, so 0 or a huge one gets `wrong_ride`, and not `bad_argument`.
 - A connection that is silent for an hour, or takes 30 seconds over one line, is closed with no reply.
 - A client that leaves its replies unread is held up once they fill the network's buffers, and is
   cut off a minute later.
@@ -46,7 +47,8 @@
 - A distance is priced by its pulses, and not by the rounded meters: 19.17 m at 52.50 shows as
   `meters=19` and costs 1 rupee, though 19 m would cost 0.
 - The clock can be set to any time from 1970 on, even an earlier one than it shows.
-- Ride numbers start again at 1 when the server restarts.
+- Ride numbers start again at 1 when the server restarts, so `ride=N` can't tell a ride from one
+  that had the same number before.
 - A drive needn't go on while the computer is asleep.
 - A drive's second is counted whole, as things stand when it falls due. So a pause that begins and
   ends within one second frees nothing, and a new route gives its speed to all of the second that's

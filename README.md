@@ -100,9 +100,9 @@ A request is a line of words, ended by LF or CR LF. Its reply is one line, `OK â
 | `DRIVE` | Shows the drive, or else how the last one stopped. A new server is `parked`. |
 | `PARK` | Stops the drive, if there is one, and replies as `DRIVE` alone does. |
 | `HIRE` | Opens a ride, and gives its number. |
-| `PAUSE`, `RESUME` | Stops or restarts the charging. Either can be repeated. |
-| `EXTRA name rupees` | Adds an item to the open ride. A name has up to 64 ASCII letters, digits, `-` and `_`. |
-| `END` | Ends the ride, and replies as `FARE` does. |
+| `PAUSE [ride=N]`, `RESUME [ride=N]` | Stops or restarts the charging. Either can be repeated. |
+| `EXTRA name rupees [ride=N]` | Adds an item to the open ride. A name has up to 64 ASCII letters, digits, `-` and `_`. |
+| `END [ride=N]` | Ends the ride, and replies as `FARE` does. |
 | `FARE` | Shows the open ride, or else the last one. Its status is `hired`, `paused` or `ended`. Before the first ride, the reply is just `OK status=vacant`. |
 | `RECEIPT` | Itemizes the same ride. It's available until the next `HIRE`. |
 
@@ -112,13 +112,16 @@ A whole number is written in digits alone, so `+900` and `9e2` are refused. A ra
 
 **Read every reply before you close the connection,** even to `PULSES`. Otherwise lines that you've sent may never be run, and the fare comes out too low. So to replay a file, use a client that reads, and not `cat ride.txt > /dev/tcp/â€¦`.
 
-If a reply is lost, ask for `RECEIPT` or `CLOCK` before you send `EXTRA` or `PULSES` again, or they may count twice. Ask for `FARE` before you send `END` again, since it ends whichever ride is open.
+**Name the ride,** as in `END ride=1`, with the number that `HIRE` gave. Without that word, `PAUSE`, `RESUME`, `EXTRA` and `END` act on whichever ride is open, so one that's late or sent again can reach the next passenger.
+
+If a reply is lost, ask for `RECEIPT` or `CLOCK` before you send `EXTRA` or `PULSES` again, or they may count twice.
 
 | Reason | Meaning |
 |-|-|
 | `bad_argument` | An argument is missing, left over, malformed or out of range. |
 | `no_tariff` | No tariff has been loaded. |
 | `no_ride` | No ride is open, or for `RECEIPT`, there has never been one. |
+| `wrong_ride` | The command names a ride, and another one is open. `bad_argument` and `no_ride` come first, and `too_many_extras` after. |
 | `ride_open` | A setting or `HIRE` has to wait until the ride has ended. |
 | `driving` | `PULSES`, or setting the clock or the calibration, has to wait until the drive has stopped. `bad_argument` and `ride_open` come first. |
 | `ride_too_long` | The pulses would take the ride past 30 days. |
@@ -141,11 +144,12 @@ The proofs cover the meter's numbers and the receipt's list of items. Reading a 
 - A ride starts at the flag fall, or at the minimum if that's more. `PAUSE`, `RESUME` and `END` leave its fare alone, and an extra adds exactly its amount, under its own name.
 - Only `TARIFF` changes the tariff, and only `CALIBRATION` changes the calibration. Only `CLOCK` and pulses, sent or driven, move the clock.
 - Only `HIRE`, `PAUSE`, `RESUME` and `END` change a ride's status, and only `EXTRA` changes an open ride's extras.
+- A command that names its ride never changes another ride.
 - An open ride's fare never goes down. An ended ride doesn't change until the next `HIRE` replaces it.
 - A command is refused exactly when one of these is true:
   - it's `HIRE` or changes a setting, and a ride is open
   - it's `PULSES` or sets the clock or the calibration, during a drive
-  - it's `PAUSE`, `RESUME`, `EXTRA` or `END`, and no ride is open
+  - it's `PAUSE`, `RESUME`, `EXTRA` or `END`, and no ride is open, or it names any but the open one
   - it's `HIRE`, and there's no tariff
   - it would pass the limit on extras, on a ride's length or on the clock
 - A refused command changes nothing. But if a line of `PULSES` is refused partway, undoing its earlier runs is only tested.

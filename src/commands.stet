@@ -60,11 +60,11 @@ pub fn run(edit meter: Meter, command: Command, at: MonotonicTime) -> Text {
     :set_clock(now) => meter.set_clock(now)
     :pulses(runs) => return count_pulses(edit meter, runs)
     :hire => return "OK ride={meter.hire()}"
-    :pause(_) => meter.set_ride_status(:paused)
-    :resume(_) => meter.set_ride_status(:hired)
-    :add_extra(extra, _) => meter.add_extra(extra)
-    :end(_) => {
-      meter.set_ride_status(:ended)
+    :pause(named) => meter.set_ride_status(:paused, named)
+    :resume(named) => meter.set_ride_status(:hired, named)
+    :add_extra(extra, named) => meter.add_extra(extra, named)
+    :end(named) => {
+      meter.set_ride_status(:ended, named)
       return fare_reply(meter)
     }
     :drive(route) => meter.start_drive(route, at)
@@ -163,6 +163,7 @@ fn rate_fields(rates: Rates, prefix: Str) -> Text {
 
 spec fn is_allowed(meter: Meter, command: Command) -> Bool {
   is_open = meter.ride is some(latest) and latest.status is not :ended
+  if named_ride(command) is some(number) and meter.ride?.number != number { return false }
   match command {
     :load_tariff(_) => not is_open
     :calibrate(_) | :set_clock(_) => not is_open and meter.motion is not :driving(_)

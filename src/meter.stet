@@ -78,6 +78,12 @@ fn Meter.check_no_open_ride(self) {
   if @has_open_ride() { fail Refusal.ride_open }
 }
 
+fn Meter.check_not_wrong_ride(self, named_ride: Size?) {
+  if named_ride is some(number) and @has_open_ride() and @ride?.number != number {
+    fail Refusal.wrong_ride
+  }
+}
+
 fn Meter.check_not_driving(self) {
   if @is_driving() { fail Refusal.driving }
 }
@@ -141,18 +147,20 @@ pub fn Meter.hire(edit self) -> Int {
 }
 
 // Pauses, resumes or ends the open ride.
-pub fn Meter.set_ride_status(edit self, status: Status) {
-  claim succeeds == old @has_open_ride()
+pub fn Meter.set_ride_status(edit self, status: Status, named_ride: Size?) {
+  claim succeeds == old @has_ride_for(named_ride)
   claim if succeeds { @ride?.status == status }
   claim @shown_fare() == old @shown_fare()
   claim self == Meter { ..old self, ride: @ride }
 
+  @check_not_wrong_ride(named_ride)
   edit latest = @ride else fail Refusal.no_ride
   latest.set_status(status)
 }
 
-pub fn Meter.add_extra(edit self, extra: Extra) {
-  claim succeeds == (old @ride is some(before) and before.is_open() and before.extras.size < 100)
+pub fn Meter.add_extra(edit self, extra: Extra, named_ride: Size?) {
+  claim succeeds
+    == (old @has_ride_for(named_ride) and old @ride is some(before) and before.extras.size < 100)
   claim if succeeds { @shown_fare() == old @shown_fare() + extra.rupees }
   claim if old @ride is some(before) and succeeds {
     @ride is some(after)
@@ -162,8 +170,14 @@ pub fn Meter.add_extra(edit self, extra: Extra) {
 
   claim self == Meter { ..old self, ride: @ride }
 
+  @check_not_wrong_ride(named_ride)
   edit latest = @ride else fail Refusal.no_ride
   latest.add_extra(extra)
+}
+
+// A command that names no ride is for whichever one is open.
+spec fn Meter.has_ride_for(self, named_ride: Size?) -> Bool {
+  @has_open_ride() and (named_ride is none or named_ride == @ride?.number)
 }
 
 // ## Time

@@ -4,6 +4,7 @@ pub type Refusal =
   | bad_argument  // One is missing, left over, malformed or out of range.
   | no_tariff
   | no_ride
+  | wrong_ride     // The command names a ride, and another is open.
   | ride_open      // That has to wait until the ride has ended.
   | driving        // That has to wait until the drive has stopped.
   | ride_too_long  // The pulses would take the ride past 30 days.
