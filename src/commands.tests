@@ -100,6 +100,14 @@ test "a second that would be faster than 200 km/h is implausible" {
   expect meter.send("PULSES 55x9 56") == "OK implausible_seconds=1"
 }
 
+test "the pulses that 200 km/h gives are rounded up to a whole one" {
+  (calibration, most) = each((500, 28), (3_600, 200), (4_000, 223), (1_000_000, 55_556))
+  var meter = meter_after([day_tariff, "CALIBRATION {calibration}", "HIRE"])
+  expect meter.send("PULSES {most}") == "OK implausible_seconds=0"
+  expect meter.send("PULSES {most + 1}") == "OK implausible_seconds=1"
+  expect meter.send("FARE") == "OK status=hired ride=1 fare=102 seconds=2 implausible_seconds=1"
+}
+
 test "bad pulses are refused, and so is more than a day of them" {
   var meter = Meter()
   runs = each(

@@ -387,6 +387,15 @@ test "the fraction of a pulse carries from second to second, and from leg to leg
   })
 }
 
+test "an hour at or just below 200 km/h is paid for in full" {
+  (calibration, kmh, fare) = each((500, 199, 8_060), (4_000, 200, 8_100))
+  with_server(() => {
+    wait_until(start_drive(["CALIBRATION {calibration}", "HIRE"], "pace=3600 {kmh}x3600"), 2s)
+    expect send("app", "END")
+      == "OK status=ended ride=1 fare={fare} seconds=3600 implausible_seconds=0"
+  })
+}
+
 test "a speed slider loses no time or distance" {
   with_server(() => {
     start = start_drive(["CALIBRATION 637", "HIRE"], "25x60")
