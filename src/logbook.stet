@@ -2,6 +2,7 @@
 // mustn't share a drive's own helpers, or one slip would change both.
 import ./drive { Drive, Motion, Route }
 import ./meter { Meter }
+import ./ride { Ride }
 import ./tally
 
 // ## Time
@@ -177,6 +178,32 @@ proof fn streams_join(start: Drive, calibration: Int, done: Int, middle: Drive, 
     == stream(start, calibration, done + more)
 
   if more > 0 { streams_join(start, calibration, done, middle, more - 1) }
+}
+
+// ## Plausible drives
+
+pub spec fn keeps_to_200(current: Drive) -> Bool {
+  every kmh in current.route.speeds.value { kmh <= 200 }
+}
+
+// A drive that never goes over 200 km/h has no implausible second, at any calibration.
+pub proof fn plausible_drive_is_believed(start: Meter, at: MonotonicTime, end: Meter) {
+  require has_caught_up(start, at, end), start.motion is :driving(current) and keeps_to_200(current)
+
+  claim end.ride?.implausible_seconds == start.ride?.implausible_seconds
+
+  if start.motion is :driving(first) and start.ride is some(open) {
+    seconds_are_plausible(open, first, end.now - start.now)
+  }
+}
+
+proof fn seconds_are_plausible(open: Ride, current: Drive, seconds: Int) {
+  require keeps_to_200(current)
+
+  claim tally.after_stream(open, stream(current, open.calibration, seconds)).implausible_seconds
+    == open.implausible_seconds
+
+  if seconds > 0 { seconds_are_plausible(open, current, seconds - 1) }
 }
 
 // ## Skipping
