@@ -23,6 +23,7 @@
 12. I never pay less than the minimum plus my extras.
 13. Once my ride has reached the minimum by itself, the minimum costs me nothing.
 14. A command that names its ride never changes another ride.
+15. A drive that never goes over 200 km/h has no implausible second, at any calibration.
 
 ## Other rules
 - A ride stays open when the app disconnects, and any connection can end it.

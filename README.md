@@ -48,7 +48,7 @@ To watch a fare tick in the app, give the meter a route. You can then disconnect
 A leg such as `40x180` is 180 seconds at 40 km/h, and `40` is one second. Speeds are whole numbers from 0 to 1,000, and a route lasts a day at most. With `repeat`, it starts over each time it ends. Put `pace=60` first to have 60 of the meter's seconds pass in each real one. The pace is from 1 to 3,600.
 
 - **Time.** Second k falls due k ÷ pace real seconds after the start, whatever happens to the computer's date. Every request finds the seconds that are due counted, and no others.
-- **Pulses.** Each second adds km/h × calibration ÷ 3,600 pulses. The whole ones are judged like any others, and the fraction carries to the next second. So a leg at 900 km/h is implausible, and a leg at or just below 200 can have implausible seconds too, since a carried pulse makes its second seem faster. With the lowest calibration, that begins at 195 km/h.
+- **Pulses.** Each second adds km/h × calibration ÷ 3,600 pulses. The whole ones are judged like any others, and the fraction carries to the next second. So a leg at 900 km/h is implausible, and one at 200 or below never is.
 - **Changing speed.** A new `DRIVE` replaces the route, the pace and the repeating. It takes over the unfinished second and pulse, so a speed slider loses no time or distance. After a stop, a drive starts with neither.
 - **Asking.** `kmh` is the speed of the second under way, and `seconds` counts from the latest route.
 - **Stopping.** The status is then `parked`, `finished`, `ride_too_long` or `clock_at_end`. The last two mean that a second fell due that would have taken a ride past 30 days or the clock past the year 9999, and it wasn't counted. An open ride stays open.
@@ -60,12 +60,12 @@ Each second of a ride is treated by the first row that fits it:
 
 | The second | It's charged |
 |-|-|
-| would be faster than 200 km/h | nothing, and is reported as implausible |
+| has more pulses than 200 km/h gives, rounded up to a whole pulse | nothing, and is reported as implausible |
 | is paused | nothing |
 | is slower than `slow_kmh` | by time |
 | any other | by distance |
 
-A second's speed comes from its own pulses alone. So with a low calibration, a steady speed near `slow_kmh` is charged partly by time and partly by distance.
+A second's speed comes from its own pulses alone. So with a low calibration, a steady speed near `slow_kmh` is charged partly by time and partly by distance. A low calibration also lets a speed just over 200 km/h pass: at 500, a second may have 28 pulses, which is 201.6 km/h.
 
 Night rates apply from the night's first time up to, but not including, its second. Distance and time, by day and by night, are four items. Each is worked out from the whole ride's exact count, and rounded down to whole rupees. The fare is those and the flag fall, or the tariff's `minimum` if that's more, plus the extras.
 
@@ -160,6 +160,7 @@ Before each request, the meter *catches up*: it counts the seconds of a drive th
 - Until the drive stops, catching up counts all the seconds that are due, and no others. With no drive, it changes nothing.
 - A drive stops by itself only at the end of a route that doesn't repeat, at a ride's 30 days or at the clock's end. It counts every second up to there, and its status says which it was.
 - At any pace, a drive gives the pulses that are described under "A drive", and leaves the same ride and clock as they would by `PULSES`. Those pulses and the carried fraction come to exactly the distance driven.
+- A drive that never goes over 200 km/h has no implausible second, at any calibration.
 - Catching up any number of times leaves the same meter as catching up once, at the last of those times.
 - A new route takes over exactly the unfinished second and pulse, and any other drive starts with neither.
 - During a drive, no command moves the clock or changes the calibration. No command but `DRIVE` and `PARK` changes a drive, and those two leave the ride alone.

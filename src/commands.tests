@@ -93,11 +93,11 @@ test "a bad time is refused" {
   expect meter.send("CLOCK {now}") == "ERR bad_argument"
 }
 
-test "a second that would be faster than 200 km/h is implausible" {
+test "a second with more pulses than 200 km/h gives is implausible" {
   var meter = Meter()
   expect meter.send("PULSES 200x9 201x3 0 72057594037927936") == "OK implausible_seconds=4"
   expect meter.send("CALIBRATION 1000") == "OK"
-  expect meter.send("PULSES 55x9 56") == "OK implausible_seconds=1"
+  expect meter.send("PULSES 56x9 57") == "OK implausible_seconds=1"
 }
 
 test "the pulses that 200 km/h gives are rounded up to a whole one" {
@@ -600,13 +600,13 @@ test "the dearest ride that the limits allow is charged exactly, and can still b
     "HIRE",
   ])
   for _ in 0..30 {
-    expect meter.send("PULSES 55555x86400") == "OK implausible_seconds=0"
+    expect meter.send("PULSES 55556x86400") == "OK implausible_seconds=0"
   }
 
   for _ in 0..100 { expect meter.send("EXTRA toll 100000") == "OK" }
   expect meter.send("PULSES 0") == "ERR ride_too_long"
   expect meter.send("END")
-    == "OK status=ended ride=1 fare=14409956000 seconds=2592000 implausible_seconds=0"
+    == "OK status=ended ride=1 fare=14410215200 seconds=2592000 implausible_seconds=0"
 }
 
 // ## Drives

@@ -208,7 +208,7 @@ fn Meter.pass_time(edit self, run: Run) {
   claim if not old @has_open_ride() { @ride == old @ride }
 
   // A pause is free, and so are pulses that no taxi could give.
-  claim if old @ride?.status == :paused or run.pulses * 3_600 > 200 * old @calibration {
+  claim if old @ride?.status == :paused or tally.is_implausible(run.pulses, old @calibration) {
     @shown_fare() == old @shown_fare()
   }
 

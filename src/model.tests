@@ -180,7 +180,7 @@ fn Model.pass(edit self, runs: [Run]) -> Text {
   var implausible = 0
   for run in runs {
     for _ in 0..run.seconds {
-      if @kmh(run.count) > 200.0 { implausible += 1 }
+      if not @is_plausible(run.count) { implausible += 1 }
       @pass_second(run.count)
     }
   }
@@ -190,12 +190,17 @@ fn Model.pass(edit self, runs: [Run]) -> Text {
 
 fn Model.kmh(self, pulses: Int) -> F64 { F64(pulses * 3_600) / F64(@pulses_per_km) }
 
+fn Model.is_plausible(self, pulses: Int) -> Bool {
+  F64(pulses) <= (F64(200 * @pulses_per_km) / 3_600.0).ceil()
+}
+
 fn Model.pass_second(edit self, pulses: Int) {
   kmh = @kmh(pulses)
+  is_plausible = @is_plausible(pulses)
   if edit @trip is some(trip) and trip.status != "ended" {
     is_night = trip.prices.night is some(night) and night.covers(@now % 86_400 / 60)
     is_paused = trip.status == "paused"
-    trip.seconds.push(Second { pulses, kmh, is_night, is_paused })
+    trip.seconds.push(Second { pulses, kmh, is_plausible, is_night, is_paused })
   }
 
   @now += 1
@@ -277,7 +282,7 @@ fn Model.pass_millisecond(edit self) {
 
 // ## The bill
 
-data Second { pulses: Int, kmh: F64, is_night: Bool, is_paused: Bool }
+data Second { pulses: Int, kmh: F64, is_plausible: Bool, is_night: Bool, is_paused: Bool }
 
 data Trip {
   number: Int,
@@ -307,7 +312,7 @@ fn Trip.metered(self, period: Str, rates: Rates) -> List<Line> {
   charged = @seconds.filter(
     second => second.is_night == (period == "night")
       and not second.is_paused
-      and second.kmh <= 200.0
+      and second.is_plausible
   )
   fast = charged.filter(second => second.kmh >= F64(@prices.slow_kmh))
   slow_count = charged.size - fast.size
@@ -332,12 +337,12 @@ fn Trip.metered(self, period: Str, rates: Rates) -> List<Line> {
 
 fn Trip.summary(self) -> Text {
   "status={@status} ride={@number} fare={@bill().sum(line => line.rupees)} seconds={@seconds.size}"
-    + " implausible_seconds={@seconds.count(second => second.kmh > 200.0)}"
+    + " implausible_seconds={@seconds.count(second => not second.is_plausible)}"
 }
 
 fn Trip.receipt(self) -> Text {
   bill = @bill()
-  paused = @seconds.count(second => second.is_paused and second.kmh <= 200.0)
+  paused = @seconds.count(second => second.is_paused and second.is_plausible)
   "OK items={bill.size} {@summary()} paused_seconds={paused} started={date_and_time(@started)}"
     + bill.map(line => "\nitem={line.words} rupees={line.rupees}").join("")
 }

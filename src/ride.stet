@@ -121,7 +121,7 @@ pub fn Ride.count_pulses(edit self, run: Run) {
   claim @charged_seconds() == old @charged_seconds() or @charged_pulses() == old @charged_pulses()
 
   // A pause is free, and so are pulses that no taxi could give.
-  claim if old @status is :paused or run.pulses * 3_600 > 200 * old @calibration {
+  claim if old @status is :paused or tally.is_implausible(run.pulses, old @calibration) {
     @fare() == old @fare()
   }
 
@@ -161,7 +161,8 @@ fn Ride.count_second(edit self, pulses: Size) {
 
 // Unless a run is paused or implausible, it's charged by time if it's slow, and else by distance.
 pub spec fn is_metered(before: Ride, run: Run, after: Ride) -> Bool {
-  is_charged = before.status is not :paused and run.pulses * 3_600 <= 200 * before.calibration
+  is_charged =
+    before.status is not :paused and not tally.is_implausible(run.pulses, before.calibration)
   is_slow = run.pulses * 3_600 < before.tariff.slow_kmh * before.calibration
   seconds = if is_charged and is_slow { run.seconds } else { 0 }
   pulses = if is_charged and not is_slow { run.pulses * run.seconds } else { 0 }

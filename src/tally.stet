@@ -56,7 +56,7 @@ pub spec fn after_stream(ride: Ride, stream: [Int]) -> Tally {
 // The ride gives just the settings here, and `so_far` gives the counts.
 pub spec fn after_second(ride: Ride, so_far: Tally, pulses: Int) -> Tally {
   next = Tally { ..so_far, seconds: so_far.seconds + 1 }
-  if pulses * 3_600 > 200 * ride.calibration {
+  if is_implausible(pulses, ride.calibration) {
     Tally { ..next, implausible_seconds: so_far.implausible_seconds + 1 }
   } else if ride.status is :paused {
     Tally { ..next, paused_seconds: so_far.paused_seconds + 1 }
@@ -65,6 +65,11 @@ pub spec fn after_second(ride: Ride, so_far: Tally, pulses: Int) -> Tally {
   } else {
     Tally { ..next, day: after_charge(ride, so_far.day, pulses) }
   }
+}
+
+// A second is implausible if it would still reach 200 km/h with one pulse fewer.
+pub spec fn is_implausible(pulses: Int, calibration: Int) -> Bool {
+  (pulses - 1) * 3_600 >= 200 * calibration
 }
 
 spec fn after_charge(ride: Ride, so_far: Charged, pulses: Int) -> Charged {

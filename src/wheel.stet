@@ -13,7 +13,7 @@ pub const default_calibration: Calibration = 3_600
 // No taxi goes faster than this.
 const top_kmh = 200
 
-pub const max_pulses_per_second = top_kmh * max_calibration / 3_600
+pub const max_pulses_per_second = (top_kmh * max_calibration).ceil_div(3_600)
 
 pub type Speed = Int where 1 <= it <= top_kmh
 
@@ -22,11 +22,12 @@ pub data Run { pulses: Size, seconds: RunLength }
 
 pub type RunLength = Int where 1 <= it <= clock.seconds_per_day
 
-// Returns whether a taxi could give this many pulses in one second.
+// Returns whether a taxi could give this many pulses in one second. The limit is rounded up, since
+// a second may finish a pulse that the one before it began.
 pub fn is_plausible(pulses: Size, calibration: Calibration) -> Bool {
-  claim result == (pulses * 3_600 <= top_kmh * calibration)
+  claim result == ((pulses - 1) * 3_600 < top_kmh * calibration)
 
-  pulses <= top_kmh * calibration / 3_600
+  pulses <= (top_kmh * calibration).ceil_div(3_600)
 }
 
 pub fn is_slower_than(kmh: Speed, pulses: Size, calibration: Calibration) -> Bool {

@@ -59,7 +59,7 @@ def largest_ride(_server):
     )
     app.expect("CALIBRATION 1000000")
     app.expect("HIRE", "OK ride=1")
-    day = "PULSES" + " 0" * 2039 + " 55555x84361"
+    day = "PULSES" + " 0" * 2039 + " 55556x84361"
     assert len(day) == 4096
     for _ in range(30):
         app.expect(day, "OK implausible_seconds=0")
@@ -72,9 +72,9 @@ def largest_ride(_server):
     rupees = [int(app.read().split("rupees=")[1]) for _ in range(int(head["items"]))]
     assert rupees == [
         100000,
-        30 * (16 * 3600 - 2039) * 55555 // 10,
+        30 * (16 * 3600 - 2039) * 55556 // 10,
         30 * 2039 * 100000 // 60,
-        30 * 8 * 3600 * 55555 // 10,
+        30 * 8 * 3600 * 55556 // 10,
     ] + [100000] * 100, rupees
     assert sum(rupees) == int(head["fare"])
 
