@@ -736,6 +736,61 @@ test "a new route takes over the unfinished second, whose rest passes at the new
   expect meter.send("CLOCK", at: 1h) == "OK 2027-01-01T12:00:03"
 }
 
+test "a slider that dips for a quarter of each second counts each speed for its share" {
+  (usual, brief, fare, meters) = each((90, 0, 107, 190), (0, 90, 102, 60))
+  var meter = meter_after([night_tariff, "HIRE", "DRIVE repeat {usual}"])
+  for second in 0..10 {
+    expect meter.send("DRIVE repeat {brief}", at: 1s * second + 850ms) == "OK"
+    expect meter.send("DRIVE repeat {usual}", at: 1s * second + 1100ms) == "OK"
+  }
+
+  expect meter.send("PARK", at: 10_100ms) == "OK status=parked seconds=0"
+  expect meter.send("RECEIPT", at: 1h) == """
+    OK items=2 status=hired ride=1 fare={fare} seconds=10 implausible_seconds=0 paused_seconds=0 started=2027-01-01T12:00:00
+    item=flag_fall rupees=100
+    item=day_distance meters={meters} per_km=40.00 rupees={fare - 100}
+    """
+}
+
+test "a speed's share is of the meter's second, whatever the pace" {
+  var meter = meter_after([night_tariff, "HIRE", "DRIVE pace=2 repeat 100"])
+  expect meter.send("DRIVE 20x2", at: 250ms) == "OK"
+  expect meter.send("DRIVE", at: 3s) == "OK status=finished seconds=2"
+
+  var pulsed = meter_after([night_tariff, "HIRE", "PULSES 60 20"])
+  expect meter.send("RECEIPT", at: 3s) == pulsed.send("RECEIPT")
+  expect pulsed.send("RECEIPT").ends_with("\nitem=day_distance meters=22 per_km=40.00 rupees=0")
+}
+
+test "a second with two speeds is judged as a whole, as the ride stands when it falls due" {
+  (kmh, pulses) = each((0, 0), (18, 9), (20, 10), (400, 200), (402, 201))
+  var meter = meter_after([day_tariff, "DRIVE {kmh}"])
+  for line in ["DRIVE 0", "HIRE"] { expect meter.send(line, at: 500ms).starts_with("OK") }
+  var pulsed = meter_after([day_tariff, "HIRE", "PULSES {pulses}"])
+  expect meter.send("RECEIPT", at: 1s) == pulsed.send("RECEIPT")
+}
+
+test "a microsecond's distance carries to a later second, even through the laps before a ride" {
+  // The first second is a millionth short of its last pulse, and the ride's second makes that up.
+  laps_before = each(1, 2, 1_000_000_000)
+  var meter = meter_after([day_tariff, "DRIVE 89"])
+  expect meter.send("DRIVE repeat 90", at: 1us) == "OK"
+  hired = 1s * laps_before
+  expect meter.send("HIRE", at: hired) == "OK ride=1"
+  expect meter.send("DRIVE 91", at: hired + 1s - 1us) == "OK"
+  expect meter.send("DRIVE", at: hired + 1s) == "OK status=finished seconds=1"
+  expect meter.ride?.day.pulses == 91
+}
+
+test "a stop drops the distance of the unfinished second" {
+  var meter = meter_after([day_tariff, "HIRE", "DRIVE 180"])
+  for line in ["DRIVE 0", "PARK", "DRIVE 36"] {
+    expect meter.send(line, at: 500ms).starts_with("OK")
+  }
+
+  expect meter.send("RECEIPT", at: 1500ms).contains(" meters=10 ")
+}
+
 test "a drive that follows a stopped one takes over no part of a second or of a pulse" {
   (route, stop) = each(("25x60", "PARK"), ("25x2", "DRIVE"))
   var meter = meter_after([day_tariff, "CALIBRATION 637", "DRIVE {route}"])
