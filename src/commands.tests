@@ -882,3 +882,35 @@ test "drives agree with a plain model, whenever the requests come" (
     }
   }
 }
+
+// The slider stays here for this many real microseconds. From 2 km/h up, no pulse is lost to slow
+// traffic on a tariff with `slow_kmh=1`.
+data SliderPosition {
+  kmh: Int where 2 <= it <= 200,
+  pace: Int where 1 <= it <= 3_600,
+  micros: Int where 0 <= it <= 1_500_000,
+}
+
+test "however a slider moves, a ride has just the pulses that an odometer shows" (
+  calibration: wheel.Calibration,
+  positions: List<SliderPosition>,
+) {
+  var meter = meter_after([day_tariff.replace("kmh=10", "kmh=1"), "CALIBRATION {calibration}"])
+  expect meter.send("HIRE") == "OK ride=1"
+
+  // The odometer is in km/h times the meter's microseconds, and is read as each second ends.
+  var at = 0s, meter_micros = 0, odometer = 0, reading = 0
+  for position in positions.first_items(20) {
+    expect meter.send("DRIVE pace={position.pace} repeat {position.kmh}", at) == "OK"
+    at += 1us * position.micros
+    lasted = position.micros * position.pace
+    meter_micros += lasted
+    odometer += position.kmh * lasted
+    unfinished = meter_micros % 1_000_000
+    if unfinished <= lasted { reading = odometer - position.kmh * unfinished }
+  }
+
+  expect meter.send("END", at)
+    .ends_with(" seconds={meter_micros / 1_000_000} implausible_seconds=0")
+  expect meter.ride?.day.pulses == reading.mul_div(calibration, 3_600 * 1_000_000, :floor)
+}

@@ -233,7 +233,7 @@ data Driver {
   ahead: List<Int> = [],  // The speed in each second that's still to come.
   seconds: Int = 0,
   second_thousandths: Int = 0,
-  pulse_3600ths: Int = 0,
+  pulse_parts: Int = 0,  // A pulse has 3,600,000.
 }
 
 fn Driver.reply(self) -> Text {
@@ -267,13 +267,18 @@ pub fn Model.act(edit self, timed: TimedAction) -> Text {
 }
 
 fn Model.pass_millisecond(edit self) {
-  @driver.second_thousandths += @driver.pace
-  while @driver.status == "driving" and @driver.second_thousandths >= 1_000 {
-    @driver.second_thousandths -= 1_000
+  var thousandths_left = @driver.pace
+  while @driver.status == "driving" and thousandths_left > 0 {
+    thousandths = min(thousandths_left, 1_000 - @driver.second_thousandths)
+    thousandths_left -= thousandths
+    @driver.second_thousandths += thousandths
+    @driver.pulse_parts += @driver.ahead[0] * thousandths * @pulses_per_km
+    if @driver.second_thousandths < 1_000 { continue }
+
+    @driver.second_thousandths = 0
     kmh = @driver.ahead.remove(0)
-    @driver.pulse_3600ths += kmh * @pulses_per_km
-    @pass_second(@driver.pulse_3600ths / 3_600)
-    @driver.pulse_3600ths %= 3_600
+    @pass_second(@driver.pulse_parts / 3_600_000)
+    @driver.pulse_parts %= 3_600_000
     @driver.seconds += 1
     if @driver.repeats { @driver.ahead.push(kmh) }
     if @driver.ahead.is_empty() { @driver.status = "finished" }
