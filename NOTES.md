@@ -24,6 +24,8 @@
 13. Once my ride has reached the minimum by itself, the minimum costs me nothing.
 14. A command that names its ride never changes another ride.
 15. A drive that never goes over 200 km/h has no implausible second, at any calibration.
+16. However often a drive's speed changes, the seconds that it counts lose no distance and make none
+    up.
 
 ## Other rules
 - A ride stays open when the app disconnects, and any connection can end it.
@@ -51,11 +53,10 @@
 - Ride numbers start again at 1 when the server restarts, so `ride=N` can't tell a ride from one
   that had the same number before.
 - A drive needn't go on while the computer is asleep.
-- A drive's second is counted whole, as things stand when it falls due. So a pause that begins and
-  ends within one second frees nothing, and a new route gives its speed to all of the second that's
-  under way.
+- A drive's second is counted whole, as the ride stands when it falls due. So a pause that begins
+  and ends within one second frees nothing.
 - The unfinished part of a second that carries over to a new route is a part of the meter's second.
-  What's left of it passes at the new pace.
+  What's left of it passes at the new pace, and is all that the route's first second lasts.
 - If a drive's second would pass both the clock's end and a ride's 30 days, the drive stops as
   `clock_at_end`, which is the reason that `PULSES` would give.
 - During a drive, `PULSES` gets `driving` even if it would pass one of those limits too.

@@ -49,7 +49,7 @@ A leg such as `40x180` is 180 seconds at 40 km/h, and `40` is one second. Speeds
 
 - **Time.** Second k falls due k ÷ pace real seconds after the start, whatever happens to the computer's date. Every request finds the seconds that are due counted, and no others.
 - **Pulses.** Each second adds km/h × calibration ÷ 3,600 pulses. The whole ones are judged like any others, and the fraction carries to the next second. So a leg at 900 km/h is implausible, and one at 200 or below never is.
-- **Changing speed.** A new `DRIVE` replaces the route, the pace and the repeating. It takes over the unfinished second and pulse, so a speed slider loses no time or distance. After a stop, a drive starts with neither.
+- **Changing speed.** A new `DRIVE` replaces the route, the pace and the repeating. It takes over the unfinished second and pulse, so a speed slider loses no time or distance. Each speed counts for the share of the meter's second that it lasted, and that second's whole pulses are judged together. A stop drops the unfinished second and pulse.
 - **Asking.** `kmh` is the speed of the second under way, and `seconds` counts from the latest route.
 - **Stopping.** The status is then `parked`, `finished`, `ride_too_long` or `clock_at_end`. The last two mean that a second fell due that would have taken a ride past 30 days or the clock past the year 9999, and it wasn't counted. An open ride stays open.
 
@@ -160,9 +160,9 @@ Before each request, the meter *catches up*: it counts the seconds of a drive th
 - Until the drive stops, catching up counts all the seconds that are due, and no others. With no drive, it changes nothing.
 - A drive stops by itself only at the end of a route that doesn't repeat, at a ride's 30 days or at the clock's end. It counts every second up to there, and its status says which it was.
 - At any pace, a drive gives the pulses that are described under "A drive", and leaves the same ride and clock as they would by `PULSES`. Those pulses and the carried fraction come to exactly the distance driven.
-- A drive that never goes over 200 km/h has no implausible second, at any calibration.
+- A drive whose routes have no speed over 200 km/h has no implausible second, at any calibration.
 - Catching up any number of times leaves the same meter as catching up once, at the last of those times.
-- A new route takes over exactly the unfinished second and pulse, and any other drive starts with neither.
+- A new route takes over exactly the unfinished second and pulse, and any other drive starts with neither. However often the route changes, each speed counts for just as long as it lasted, so no distance is lost or made up.
 - During a drive, no command moves the clock or changes the calibration. No command but `DRIVE` and `PARK` changes a drive, and those two leave the ride alone.
 
 Apart from catching up, polling can't change a fare, because the compiler gives `FARE` and `RECEIPT` a meter that they can only read.
@@ -171,8 +171,8 @@ Apart from catching up, polling can't change a fare, because the compiler gives 
 - Reading requests, including how numbers may be written, the limit of a day for a line of pulses or a route, and turning legs into seconds, and printing replies and receipts. That includes which reason a refusal gives, the count in the reply to `PULSES`, and refusing to show a tariff or a receipt before there is one. Generated rides, with various nights and minimums or none, are compared with a plain model, reply by reply, both directly and through the server.
 - That a ride which has reached the minimum gets, to the letter, the fare and receipt that it would with no minimum.
 - That the server keeps an accepted command's changes, and drops the whole of a line of pulses that's refused partway.
-- That the server catches up before every request, even one that's then refused, and that the computer's date plays no part. Generated drives are compared directly with a plain model that ticks each millisecond, and examples go through the server.
+- That the server catches up before every request, even one that's then refused, and that the computer's date plays no part. Generated drives are compared directly with a plain model that ticks each millisecond, generated sliders are compared with an odometer, and examples go through the server.
 - That a request after a long silence is answered within a second. The most work is a whole ride of 30 days, which `slow/long_silence.py` tries in 12 minutes.
 - Connections: overlong and unfinished lines, the silent hour, the 30 seconds for a line, a full server, many lines sent at once, clients that act at the same time, and shutting down.
 
-That a ride's number stays within 2^56 is checked at run time.
+That a ride's number stays within 2^56, and that a drive has caught up before its route is replaced, are checked at run time.

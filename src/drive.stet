@@ -4,7 +4,9 @@ import ./clock
 import ./logbook
 import ./wheel { Calibration }
 
-pub type Kmh = u16 where it <= 1_000
+pub type Kmh = u16 where it <= max_kmh
+
+const max_kmh = 1_000
 
 // The speed in each of a route's seconds.
 pub type Speeds = List<Kmh> where 1 <= it.size <= clock.seconds_per_day
@@ -22,23 +24,34 @@ pub type Stop = parked | finished | ride_too_long | clock_at_end
 
 const micros_per_second = 1_000_000
 
-// In these parts, a second's distance is the speed in km/h times the calibration.
-const parts_per_pulse = 3_600
+// A distance here is km/h times the meter's microseconds. Times the calibration, it's in these
+// parts.
+const parts_per_pulse = 3_600 * micros_per_second
 
 pub type Drive {
   pub readonly route: Route,
   pub readonly started: MonotonicTime,
-  // In the meter's microseconds.
+  // What earlier routes drove of this one's first second: the meter's microseconds, and the
+  // distance.
   pub readonly head_start: Int where 0 <= it < micros_per_second = 0,
+  pub readonly head_distance: Int = 0,
   pub readonly seconds: Size = 0,  // Those that have been counted.
   pub readonly pulse_parts: Int where 0 <= it < parts_per_pulse = 0,  // The unfinished pulse.
-}
+} where 0 <= head_distance <= max_kmh * head_start
 
 pub fn Drive.new(route: Route, started: MonotonicTime) -> Drive { Drive { route, started } }
 
 // Returns the drive that replaces this one, and takes over its unfinished second and pulse.
 pub fn Drive.rerouted(self, route: Route, at: MonotonicTime) -> Drive {
-  Drive { route, started: at, head_start: @progress(at).micros, pulse_parts: @pulse_parts }
+  Progress { seconds, micros } = @progress(at)
+  if at < @started or seconds != @seconds { panic("a drive has caught up before it's replaced") }
+  Drive {
+    route,
+    started: at,
+    head_start: micros,
+    head_distance: @distance_after(micros),
+    pulse_parts: @pulse_parts,
+  }
 }
 
 // ## Time
@@ -78,14 +91,28 @@ pub fn Drive.kmh(self) -> Int {
   @route.speeds.value[@seconds % @lap_seconds()]
 }
 
+// The distance once this much of the second has passed. Each speed counts for as long as it lasted.
+fn Drive.distance_after(self, micros: Int) -> Int {
+  require (@seconds > 0 or @head_start <= micros) and 0 <= micros <= micros_per_second
+  claim 0 <= result <= max_kmh * micros
+  claim result == logbook.distance_within(self, @seconds, micros)
+
+  if @seconds == 0 { @head_distance + @kmh() * (micros - @head_start) } else { @kmh() * micros }
+}
+
+// The parts of a pulse that there will be when the second falls due.
+fn Drive.parts_due(self, calibration: Calibration) -> Int {
+  @pulse_parts + @distance_after(micros_per_second) * calibration
+}
+
 pub fn Drive.pulses(self, calibration: Calibration) -> Size {
-  (@pulse_parts + @kmh() * calibration) / parts_per_pulse
+  @parts_due(calibration) / parts_per_pulse
 }
 
 pub fn Drive.pass_second(edit self, calibration: Calibration) {
   require Size.of(@seconds + 1) is not none
 
-  @pulse_parts = (@pulse_parts + @kmh() * calibration) % parts_per_pulse
+  @pulse_parts = @parts_due(calibration) % parts_per_pulse
   @seconds += 1
 }
 
@@ -103,9 +130,12 @@ pub fn Drive.skip_laps(edit self, within_seconds: Int, calibration: Calibration)
   laps = within_seconds / @lap_seconds()
   if laps <= 0 { return 0 }
 
-  // Whole pulses are dropped before multiplying, so that nothing overflows.
-  lap_parts = @route.speeds.value.sum(kmh => Int(kmh)) * calibration % parts_per_pulse
-  @pulse_parts = (@pulse_parts + laps % parts_per_pulse * lap_parts) % parts_per_pulse
+  // The second under way may have begun at other speeds, so it's taken apart from the rest.
+  later_kmh = laps % 3_600 * @route.speeds.value.sum(kmh => Int(kmh)) - @kmh()
+
+  // Each 3,600 km/h gives whole pulses. They're dropped before multiplying, so nothing overflows.
+  later_parts = later_kmh.floor_mod(3_600) * micros_per_second * calibration
+  @pulse_parts = (@parts_due(calibration) + later_parts) % parts_per_pulse
   skipped = laps * @lap_seconds()
   @seconds += skipped
   proof logbook.laps_are_alike(@route, old @seconds, laps)

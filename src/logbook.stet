@@ -32,13 +32,27 @@ pub spec fn distance(route: Route, seconds: Int) -> Int {
   if seconds <= 0 { 0 } else { distance(route, seconds - 1) + kmh_after(route, seconds - 1) }
 }
 
-// The 3,600ths of a pulse that are left over after this many more seconds.
+// The distance of the second that begins after this many, once that much of it has passed. It's in
+// km/h times microseconds. Earlier routes drove the start of the first second.
+pub spec fn distance_within(current: Drive, seconds: Int, micros: Int) -> Int {
+  kmh = kmh_after(current.route, seconds)
+  if seconds == 0 {
+    current.head_distance + kmh * (micros - current.head_start)
+  } else {
+    kmh * micros
+  }
+}
+
+// A pulse has this many parts, so that a microsecond at any speed gives a whole number of them.
+const parts = 3_600_000_000
+
+// The parts of a pulse that are left over after this many more seconds.
 pub spec fn carry(current: Drive, calibration: Int, seconds: Int) -> Int {
-  claim 0 <= result < 3_600
+  claim 0 <= result < parts
 
   if seconds <= 0 { return current.pulse_parts }
-  kmh = kmh_after(current.route, current.seconds + seconds - 1)
-  (carry(current, calibration, seconds - 1) + kmh * calibration).floor_mod(3_600)
+  last = distance_within(current, current.seconds + seconds - 1, 1_000_000)
+  (carry(current, calibration, seconds - 1) + last * calibration).floor_mod(parts)
 }
 
 // The whole pulses in each of a drive's next seconds.
@@ -46,8 +60,8 @@ pub spec fn stream(current: Drive, calibration: Int, seconds: Int) -> [Int] {
   claim result.size == max(seconds, 0)
 
   if seconds <= 0 { return [] }
-  kmh = kmh_after(current.route, current.seconds + seconds - 1)
-  pulses = (carry(current, calibration, seconds - 1) + kmh * calibration).floor_div(3_600)
+  last = distance_within(current, current.seconds + seconds - 1, 1_000_000)
+  pulses = (carry(current, calibration, seconds - 1) + last * calibration).floor_div(parts)
   stream(current, calibration, seconds - 1) + [pulses]
 }
 
@@ -56,18 +70,38 @@ pub spec fn has_moved_on(before: Drive, calibration: Int, seconds: Int, after: D
   after.route == before.route
     and after.started == before.started
     and after.head_start == before.head_start
+    and after.head_distance == before.head_distance
     and after.seconds == before.seconds + seconds
     and after.pulse_parts == carry(before, calibration, seconds)
+}
+
+// What an odometer shows after this many of a route's microseconds, in km/h times microseconds.
+spec fn odometer(route: Route, micros: Int) -> Int {
+  seconds = micros.floor_div(1_000_000)
+  distance(route, seconds) * 1_000_000 + kmh_after(route, seconds) * micros.floor_mod(1_000_000)
+}
+
+// The distance of a drive's first microseconds: what it took over, and what its own route has
+// added. This is for the start of the first second, or for any time after the route began.
+spec fn driven(current: Drive, micros: Int) -> Int {
+  if micros <= 0 { return 0 }
+  current.head_distance
+    + odometer(current.route, micros)
+    - odometer(current.route, current.head_start)
+}
+
+// The distance of this many more seconds.
+spec fn driven_in(current: Drive, seconds: Int) -> Int {
+  driven(current, (current.seconds + seconds) * 1_000_000)
+    - driven(current, current.seconds * 1_000_000)
 }
 
 // No distance is lost or made up: the pulses and the carry come to just what the speeds say.
 pub proof fn distance_is_kept(current: Drive, calibration: Int, seconds: Int) {
   require seconds >= 0
 
-  spec driven =
-    distance(current.route, current.seconds + seconds) - distance(current.route, current.seconds)
-  claim stream(current, calibration, seconds).sum() * 3_600 + carry(current, calibration, seconds)
-    == current.pulse_parts + driven * calibration
+  claim stream(current, calibration, seconds).sum() * parts + carry(current, calibration, seconds)
+    == current.pulse_parts + driven_in(current, seconds) * calibration
 
   if seconds > 0 { distance_is_kept(current, calibration, seconds - 1) }
 }
@@ -80,8 +114,9 @@ pub spec fn has_started(before: Motion, route: Route, at: MonotonicTime, after: 
   :driving(begun) = after else return false
   begun.route == route and begun.started == at and begun.seconds == 0 and match before {
     :driving(replaced) => begun.head_start == micros_driven(replaced, at).floor_mod(1_000_000)
+      and begun.head_distance == distance_within(replaced, replaced.seconds, begun.head_start)
       and begun.pulse_parts == replaced.pulse_parts
-    :stopped(_, _) => begun.head_start == 0 and begun.pulse_parts == 0
+    :stopped(_, _) => begun.head_start == 0 and begun.head_distance == 0 and begun.pulse_parts == 0
   }
 }
 
@@ -100,6 +135,33 @@ pub proof fn rerouting_keeps_time(
     if caught_up.motion is :driving(replaced) and after is :driving(begun) {
       replaced.seconds * 1_000_000 + micros_driven(begun, at) == micros_driven(first, at)
     }
+  }
+}
+
+// A new route loses no distance and makes none up. The pulses that the old route gave and all that
+// the new one takes over come to what the old one took over and drove. So this holds for any number
+// of changes, and `distance_is_kept` covers the last route.
+pub proof fn rerouting_keeps_distance(
+  start: Meter,
+  at: MonotonicTime,
+  caught_up: Meter,
+  route: Route,
+  after: Motion,
+) {
+  require has_caught_up(start, at, caught_up), has_started(caught_up.motion, route, at, after)
+
+  spec calibration = start.calibration
+  claim if start.motion is :driving(first) and first.seconds == 0 and first.started <= at {
+    if caught_up.motion is :driving(replaced) and after is :driving(begun) {
+      stream(first, calibration, replaced.seconds).sum() * parts
+          + begun.pulse_parts
+          + begun.head_distance * calibration
+        == first.pulse_parts + driven(first, micros_driven(first, at)) * calibration
+    }
+  }
+
+  if start.motion is :driving(first) and caught_up.motion is :driving(replaced) {
+    distance_is_kept(first, calibration, replaced.seconds - first.seconds)
   }
 }
 
@@ -184,6 +246,7 @@ proof fn streams_join(start: Drive, calibration: Int, done: Int, middle: Drive, 
 
 pub spec fn keeps_to_200(current: Drive) -> Bool {
   every kmh in current.route.speeds.value { kmh <= 200 }
+    and current.head_distance <= 200 * current.head_start
 }
 
 // A drive that never goes over 200 km/h has no implausible second, at any calibration.
@@ -195,6 +258,21 @@ pub proof fn plausible_drive_is_believed(start: Meter, at: MonotonicTime, end: M
   if start.motion is :driving(first) and start.ride is some(open) {
     seconds_are_plausible(open, first, end.now - start.now)
   }
+}
+
+// That covers a drive with any number of routes, as long as none of them goes over 200 km/h.
+pub proof fn rerouting_keeps_to_200(
+  start: Meter,
+  at: MonotonicTime,
+  caught_up: Meter,
+  route: Route,
+  after: Motion,
+) {
+  require has_caught_up(start, at, caught_up), has_started(caught_up.motion, route, at, after)
+  require every kmh in route.speeds.value { kmh <= 200 }
+  require if start.motion is :driving(first) { keeps_to_200(first) and first.started <= at }
+
+  claim after is :driving(begun) and keeps_to_200(begun)
 }
 
 proof fn seconds_are_plausible(open: Ride, current: Drive, seconds: Int) {
@@ -211,10 +289,8 @@ proof fn seconds_are_plausible(open: Ride, current: Drive, seconds: Int) {
 pub proof fn carry_follows_distance(current: Drive, calibration: Int, seconds: Int) {
   require seconds >= 0
 
-  spec driven =
-    distance(current.route, current.seconds + seconds) - distance(current.route, current.seconds)
   claim carry(current, calibration, seconds)
-    == (current.pulse_parts + driven * calibration).floor_mod(3_600)
+    == (current.pulse_parts + driven_in(current, seconds) * calibration).floor_mod(parts)
 
   if seconds > 0 { carry_follows_distance(current, calibration, seconds - 1) }
 }

@@ -409,6 +409,19 @@ test "a speed slider loses no time or distance" {
   })
 }
 
+test "sliders that race within one second each count for their share of it" {
+  with_server(() => {
+    start = start_drive(["HIRE"], "0")
+    wait_until(start, 250ms)
+    _ = tasks.map_index(3, i => {
+      expect send("slider-{i}", "DRIVE 1000\nDRIVE 120") == "OK\nOK"
+    })
+
+    wait_until(start, 2s)
+    expect send("app", "RECEIPT").ends_with("\nitem=day_distance meters=25 per_km=40.00 rupees=1")
+  })
+}
+
 test "a repeating drive outlasts refused requests and a new tariff" {
   with_server(() => {
     start = start_drive([], "repeat 30x2 0")

@@ -225,7 +225,7 @@ pub spec fn Meter.has_time_for(self, seconds: Int) -> Bool {
 
 // ## Drives
 
-// Catch up with `at` first, or the seconds that are due from the last route are lost.
+// Catch up with `at` first, so that the last route's seconds have been counted.
 pub fn Meter.start_drive(edit self, route: Route, at: MonotonicTime) {
   claim logbook.has_started(old @motion, route, at, @motion)
 
