@@ -26,9 +26,24 @@ test "connections share one meter, and a refusal leaves a connection open" {
   })
 }
 
+test "a replayed ride goes on past its blank lines" {
+  with_server(() => {
+    expect send("app", "{night_tariff}\nHIRE") == "OK\nOK ride=1"
+    expect send("app", "PULSES 90x60\n\n \t\r\nPULSES 90x60\nEND") == """
+      OK implausible_seconds=0
+      OK implausible_seconds=0
+      OK status=ended ride=1 fare=220 seconds=120 implausible_seconds=0
+      """
+    reply = write_bytes("app", "HELLO\n", 1s)
+    expect reply.bytes() == "ERR unknown_command\n"
+    expect reply.is_closed()
+  })
+}
+
 test "a line that isn't a command closes the connection, and the lines after it aren't run" {
   not_text: List<u8> = concat(["EXTRA ", [0xff], " 5"])
-  line = each(copy "HELLO".bytes, copy "".bytes, copy "fare".bytes, not_text)
+  form_feed: List<u8> = [' ', 12]
+  line = each(copy "HELLO".bytes, copy "fare".bytes, copy "\r ".bytes, form_feed, not_text)
   with_server(() => {
     reply = write_bytes("stranger", concat([line, "\nCALIBRATION 4000\n"]), 1s)
     expect reply.bytes() == "ERR unknown_command\n"
@@ -97,6 +112,20 @@ test "a client may be silent for an hour before its first line too" {
     expect not is_closed_silently("app")
     wait(4s)
     expect is_closed_silently("app")
+  })
+}
+
+test "a blank line is a whole line, so the silent hour starts again and the 30 seconds end" {
+  with_server(() => {
+    // Each piece ends one blank line and begins the next.
+    for _ in 0..4 { expect write_bytes("app", "\n ", 20s).bytes() == "" }
+    for _ in 0..2 {
+      expect write_bytes("app", "\n", 1s).bytes() == ""
+      wait(1h - 3s)
+    }
+
+    expect not is_closed_silently("app")
+    expect send("app", "CALIBRATION") == "OK 3600"
   })
 }
 
