@@ -231,6 +231,32 @@ test "the server agrees with a plain model, in what it accepts and what it refus
   })
 }
 
+// It has a tab for each `true`, and a space for each `false`.
+data BlankLine { tabs: List<Bool>, has_cr: Bool }
+
+fn BlankLine.text(self) -> Text {
+  @tabs.map(is_tab => if is_tab { "\t" } else { " " }).join("")
+    + if @has_cr { "\r\n" } else { "\n" }
+}
+
+test "blank lines anywhere in a stream change no reply, and leave the connection open" (
+  script: Script,
+  blanks: List<(u8, BlankLine)>,
+) {
+  var plain = Model(), lines = List<Text>(), expected = ""
+  for step in script.all_steps().first_items(20) {
+    lines.push("{step.request()}\n")
+    expected.add("{plain.apply(step)}\n")
+  }
+
+  for (place, blank) in blanks { lines.insert(Int(place) % (lines.size + 1), blank.text()) }
+  with_server(() => {
+    reply = write_bytes("wheel", lines.join(""), 1s)
+    expect reply.bytes() == expected
+    expect not reply.is_closed()
+  })
+}
+
 // ## Several clients
 
 test "a ride outlives the app's connection, and half a line isn't run" {
