@@ -33,7 +33,8 @@
 - A connection that is silent for an hour, or takes 30 seconds over one line, is closed with no reply.
 - A client that leaves its replies unread is held up once they fill the network's buffers, and is
   cut off a minute later.
-- Commands are in capitals. An empty line is an unknown command, and an unfinished one isn't run.
+- Commands are in capitals, and an unfinished line isn't run.
+- A blank line starts the silent hour again. Like any line, it has 30 seconds and 4,096 bytes.
 - Any number of spaces and tabs may surround a word. A line that isn't UTF-8 is an unknown command.
 - A connection that begins as HTTP or TLS does is closed with no reply.
 - When the server is full, a new client may take the place of one that has never sent anything.

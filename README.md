@@ -87,7 +87,7 @@ Night rates apply from the night's first time up to, but not including, its seco
 The top-up shrinks as the ride goes on, and is left out once the ride has reached the minimum by itself.
 
 ## The protocol
-A request is a line of words, ended by LF or CR LF. Its reply is one line, `OK …` or `ERR reason`, except that a receipt's first line is followed by `items` more. A refused request changes nothing.
+A request is a line of words, ended by LF or CR LF. Its reply is one line, `OK …` or `ERR reason`, except that a receipt's first line is followed by `items` more. A refused request changes nothing. A line that's empty, or has only spaces and tabs, is skipped and gets no reply.
 
 | Request | What it does |
 |-|-|
@@ -173,6 +173,6 @@ Apart from catching up, polling can't change a fare, because the compiler gives 
 - That the server keeps an accepted command's changes, and drops the whole of a line of pulses that's refused partway.
 - That the server catches up before every request, even one that's then refused, and that the computer's date plays no part. Generated drives are compared directly with a plain model that ticks each millisecond, generated sliders are compared with an odometer, and examples go through the server.
 - That a request after a long silence is answered within a second. The most work is a whole ride of 30 days, which `slow/long_silence.py` tries in 12 minutes.
-- Connections: overlong and unfinished lines, the silent hour, the 30 seconds for a line, a full server, many lines sent at once, clients that act at the same time, and shutting down.
+- Connections: blank, overlong and unfinished lines, the silent hour, the 30 seconds for a line, a full server, many lines sent at once, clients that act at the same time, and shutting down.
 
 That a ride's number stays within 2^56, and that a drive has caught up before its route is replaced, are checked at run time.

@@ -28,6 +28,9 @@ pub type Command =
   | drive(Route)
   | park
 
+// Such a line isn't a request. Any other white space makes it an unknown command.
+pub fn is_blank(line: [u8]) -> Bool { line.all(c => c is ' ' | '\t') }
+
 pub fn parse(line: [u8]) -> Request {
   text = line.utf8() else fail Refusal.unknown_command
   words = text.words().list()

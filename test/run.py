@@ -112,6 +112,14 @@ def replayed_ride(_server):
     app.expect("END", "OK status=ended ride=1 fare=1700 seconds=3600 implausible_seconds=0")
 
 
+def blank_lines(_server):
+    """A reply isn't held back by the blank lines behind it, however many or long they are."""
+    app = Client()
+    app.expect("CALIBRATION\n", "OK 3600")
+    app.send("\n" * 1_000_000 + " \t" * 2048 + "\r\nCALIBRATION\n")
+    assert app.hang_up() == "OK 3600\n"
+
+
 def real_time_drive(server):
     """A drive keeps pace with real time, even with nobody connected and the server held up."""
     wheel = Client()
@@ -205,6 +213,7 @@ with_server(many_clients)
 with_server(largest_ride)
 with_server(longest_receipt)
 with_server(replayed_ride)
+with_server(blank_lines)
 with_server(real_time_drive)
 with_server(largest_routes)
 with_server(full_server, before_start=allow_few_files)
