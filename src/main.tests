@@ -83,11 +83,11 @@ test "a shutdown doesn't wait for an idle client" {
 
 // ## Slow clients
 
-// Listens for a moment, and returns whether the server has closed the connection. It may not have
-// sent anything.
-fn is_closed_silently(connection: Str) -> Bool {
+// Listens for a moment, and returns whether the server has closed the connection. If so, it has to
+// have said why, and otherwise it may not have sent anything.
+fn has_timed_out(connection: Str) -> Bool {
   reply = write_bytes(connection, "", 100ms)
-  expect reply.bytes() == ""
+  expect reply.bytes() == if reply.is_closed() { "ERR timed_out\n" } else { "" }
   reply.is_closed()
 }
 
@@ -97,9 +97,9 @@ test "a connection is closed after a silent hour, and its ride stays open" {
     wait(1h - 2s)
     expect send("app", "PAUSE") == "OK"  // The hour starts again.
     wait(1h - 2s)
-    expect not is_closed_silently("app")
+    expect not has_timed_out("app")
     wait(4s)
-    expect is_closed_silently("app")
+    expect has_timed_out("app")
     expect send("other", "FARE")
       == "OK status=paused ride=1 fare=100 seconds=0 implausible_seconds=0"
   })
@@ -107,11 +107,11 @@ test "a connection is closed after a silent hour, and its ride stays open" {
 
 test "a client may be silent for an hour before its first line too" {
   with_server(() => {
-    expect not is_closed_silently("app")
+    expect not has_timed_out("app")
     wait(1h - 2s)
-    expect not is_closed_silently("app")
+    expect not has_timed_out("app")
     wait(4s)
-    expect is_closed_silently("app")
+    expect has_timed_out("app")
   })
 }
 
@@ -124,7 +124,7 @@ test "a blank line is a whole line, so the silent hour starts again and the 30 s
       wait(1h - 3s)
     }
 
-    expect not is_closed_silently("app")
+    expect not has_timed_out("app")
     expect send("app", "CALIBRATION") == "OK 3600"
   })
 }
@@ -151,10 +151,20 @@ test "a line may take almost 30 seconds, however long the connection has been op
 test "a line that takes 30 seconds closes the connection, and isn't run" {
   with_server(() => {
     send_slowly("slow")
-    expect not is_closed_silently("slow")
+    expect not has_timed_out("slow")
     wait(3s)
-    expect is_closed_silently("slow")
+    expect has_timed_out("slow")
     expect send("app", "CALIBRATION") == "OK 3600"
+  })
+}
+
+test "a source of pulses that stalls is told why it's cut off, and its ride stays open" {
+  with_server(() => {
+    expect send("wheel", "{night_tariff}\nHIRE") == "OK\nOK ride=1"
+    expect write_bytes("wheel", "PULSES 40\nPULSES 4", 1s).bytes() == "OK implausible_seconds=0\n"
+    wait(30s)
+    expect has_timed_out("wheel")
+    expect send("app", "FARE") == "OK status=hired ride=1 fare=100 seconds=1 implausible_seconds=0"
   })
 }
 
