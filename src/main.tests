@@ -267,6 +267,32 @@ test "blank lines anywhere in a stream change no reply, and leave the connection
   })
 }
 
+test "wherever a stream stalls, its whole lines are run, and it's told why it's then cut off" (
+  script: Script,
+  whole_count: u8,
+  extra_bytes: u8,
+) {
+  steps = script.all_steps().first_items(20)
+  stalled_at = Int(whole_count) % steps.size
+  var plain = Model(), stream = "", expected = ""
+  for step in steps[..stalled_at] {
+    stream.add("{step.request()}\n")
+    expected.add("{plain.apply(step)}\n")
+  }
+
+  unfinished = steps[stalled_at].request()
+  stream.add(unfinished.first_bytes(extra_bytes))
+  with_server(() => {
+    expect write_bytes("wheel", stream, 100ms).bytes() == expected
+    limit = if extra_bytes == 0 { 1h } else { 30s }
+    wait(limit - 2s)
+    expect not has_timed_out("wheel")
+    wait(4s)
+    expect has_timed_out("wheel")
+    for (query, answer) in plain.answers() { expect send("app", query) == answer }
+  })
+}
+
 // ## Several clients
 
 test "a ride outlives the app's connection, and half a line isn't run" {

@@ -2,6 +2,7 @@
 """Tries the built server over real sockets. PROGRAM is its path, and PORT is a free port."""
 import os
 import resource
+import select
 import signal
 import socket
 import subprocess
@@ -190,6 +191,24 @@ def full_server(_server):
     assert reply == fare, reply
 
 
+def replaced_client(_server):
+    """A silent client whose place is taken is told that the server is full, and not timed_out."""
+    silent = [Client() for _ in range(FEW_FILES)]
+    for _ in range(200):
+        app = Client()
+        app.send("FARE")
+        reply = app.read()
+        if reply != "ERR server_full":
+            break
+        time.sleep(0.1)
+    assert reply == "OK status=vacant", reply
+
+    # Those that have been closed by now either never had a place, or have lost it.
+    closed, _, _ = select.select([client.socket for client in silent], [], [], 0)
+    last_words = {connection.recv(100) for connection in closed}
+    assert last_words == {b"ERR server_full\n"}, last_words
+
+
 def allow_few_files():
     """The server works out how many connections fit from the files that it may open."""
     resource.setrlimit(resource.RLIMIT_NOFILE, (FEW_FILES, FEW_FILES))
@@ -217,3 +236,4 @@ with_server(blank_lines)
 with_server(real_time_drive)
 with_server(largest_routes)
 with_server(full_server, before_start=allow_few_files)
+with_server(replaced_client, before_start=allow_few_files)
