@@ -30,7 +30,6 @@
 ## Other rules
 - A ride stays open when the app disconnects, and any connection can end it.
 - `ride=N` takes any whole number, so 0 or a huge one gets `wrong_ride`, and not `bad_argument`.
-- A connection that is silent for an hour, or takes 30 seconds over one line, is closed with no reply.
 - A client that leaves its replies unread is held up once they fill the network's buffers, and is
   cut off a minute later.
 - Commands are in capitals, and an unfinished line isn't run.

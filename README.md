@@ -129,6 +129,7 @@ If a reply is lost, ask for `RECEIPT` or `CLOCK` before you send `EXTRA` or `PUL
 | `clock_at_end` | The pulses would take the clock past the year 9999. |
 | `unknown_command` | The line isn't a command. The connection is then closed. |
 | `line_too_long` | The line has over 4,096 bytes. The connection is then closed. |
+| `timed_out` | A line has taken 30 seconds, and isn't run, or the client has been silent for an hour. The connection is then closed. |
 | `server_full` | There's no room for the connection, which is closed. |
 
 ## What's proved
@@ -173,6 +174,6 @@ Apart from catching up, polling can't change a fare, because the compiler gives 
 - That the server keeps an accepted command's changes, and drops the whole of a line of pulses that's refused partway.
 - That the server catches up before every request, even one that's then refused, and that the computer's date plays no part. Generated drives are compared directly with a plain model that ticks each millisecond, generated sliders are compared with an odometer, and examples go through the server.
 - That a request after a long silence is answered within a second. The most work is a whole ride of 30 days, which `slow/long_silence.py` tries in 12 minutes.
-- Connections: blank, overlong and unfinished lines, the silent hour, the 30 seconds for a line, a full server, many lines sent at once, clients that act at the same time, and shutting down.
+- Connections: blank, overlong and unfinished lines, the silent hour, the 30 seconds for a line, the reply to both, a full server, many lines sent at once, clients that act at the same time, and shutting down.
 
 That a ride's number stays within 2^56, and that a drive has caught up before its route is replaced, are checked at run time.

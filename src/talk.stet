@@ -55,6 +55,7 @@ pub fn send_goodbye(socket: net.Conn, reason: listener.EndReason) {
   match reason {
     :full => _ = Net.write(socket, "ERR server_full\n")
     :too_long => _ = Net.write(socket, "ERR line_too_long\n")
-    :draining | :idle | :stopped(_) | :closed | :aborted => {}
+    :idle => _ = Net.write(socket, "ERR timed_out\n")  // That's either of the limits on reading.
+    :draining | :stopped(_) | :closed | :aborted => {}
   }
 }
