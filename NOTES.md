@@ -1,9 +1,7 @@
 # Notes
 
 ## Open questions
-- **How should a receipt show the minimum fare?** The ticket doesn't say, and the items have to add
-  up to the fare. So a ride that's short of the minimum has one more item, `minimum_top_up`, for
-  the difference, and the others keep their own amounts. An app has to be ready for that new name.
+None.
 
 ## What must always hold
 1. I never pay for both time and distance for the same moment: it's time in slow traffic, and

@@ -1,4 +1,5 @@
 # Reviews
+The owner has settled questions 1 to 8 below. README.md and NOTES.md say what holds today.
 
 ## 2027-01-07, at bb61062
 **No bug was found.** This was tried on the built server:
