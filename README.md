@@ -50,7 +50,7 @@ A leg such as `40x180` is 180 seconds at 40 km/h, and `40` is one second. Speeds
 - **Time.** Second k falls due k ÷ pace real seconds after the start, whatever happens to the computer's date. Every request finds the seconds that are due counted, and no others.
 - **Pulses.** Each second adds km/h × calibration ÷ 3,600 pulses. The whole ones are judged like any others, and the fraction carries to the next second. So a leg at 900 km/h is implausible, and one at 200 or below never is.
 - **Changing speed.** A new `DRIVE` replaces the route, the pace and the repeating. It takes over the unfinished second and pulse, so a speed slider loses no time or distance. Each speed counts for the share of the meter's second that it lasted, and that second's whole pulses are judged together. A stop drops the unfinished second and pulse.
-- **Asking.** `kmh` is the speed of the second under way, and `seconds` counts from the latest route.
+- **Asking.** `kmh` is the latest route's speed for the second under way, and `seconds` counts from that route.
 - **Stopping.** The status is then `parked`, `finished`, `ride_too_long` or `clock_at_end`. The last two mean that a second fell due that would have taken a ride past 30 days or the clock past the year 9999, and it wasn't counted. An open ride stays open.
 
 ## How it charges

@@ -24,15 +24,14 @@ pub type Stop = parked | finished | ride_too_long | clock_at_end
 
 const micros_per_second = 1_000_000
 
-// A distance here is km/h times the meter's microseconds. Times the calibration, it's in these
-// parts.
+// A distance here is in km/h times the meter's microseconds. Multiplying it by the calibration
+// gives these parts of a pulse.
 const parts_per_pulse = 3_600 * micros_per_second
 
 pub type Drive {
   pub readonly route: Route,
   pub readonly started: MonotonicTime,
-  // What earlier routes drove of this one's first second: the meter's microseconds, and the
-  // distance.
+  // Earlier routes drove this many microseconds of the first second, and this far.
   pub readonly head_start: Int where 0 <= it < micros_per_second = 0,
   pub readonly head_distance: Int = 0,
   pub readonly seconds: Size = 0,  // Those that have been counted.

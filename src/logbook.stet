@@ -81,8 +81,8 @@ spec fn odometer(route: Route, micros: Int) -> Int {
   distance(route, seconds) * 1_000_000 + kmh_after(route, seconds) * micros.floor_mod(1_000_000)
 }
 
-// The distance of a drive's first microseconds: what it took over, and what its own route has
-// added. This is for the start of the first second, or for any time after the route began.
+// The distance from the start of a drive's first second: what it took over, and what its own route
+// has added. `micros` is either 0 or at least the head start.
 spec fn driven(current: Drive, micros: Int) -> Int {
   if micros <= 0 { return 0 }
   current.head_distance
