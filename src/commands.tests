@@ -1,27 +1,5 @@
+import ./helpers { TestMeter, day_tariff, meter_after, minimum_tariff, night_tariff }
 import ./model { Model, Prices, PulsesPerKm, Rupees, Script, Step, TimedAction }
-
-// Handles a line as talk.stet does, but with no connection. `at` is the real time.
-fn Meter.send(edit self, line: Str, at: Duration = 0s) -> Text {
-  real_time = MonotonicTime.distant_past() + at
-  @catch_up(real_time)
-  var draft = copy self
-  reply = respond(edit draft, line, real_time) catch refusal { return refusal.reply() }
-  self = draft
-  reply
-}
-
-fn respond(edit meter: Meter, line: Str, at: MonotonicTime) -> Text {
-  match protocol.parse(line) {
-    :query(query) => answer(meter, query)
-    :command(command) => run(edit meter, command, at)
-  }
-}
-
-fn meter_after(lines: [Str]) -> Meter {
-  var meter = Meter()
-  for line in lines { expect meter.send(line).starts_with("OK") }
-  meter
-}
 
 test "every command refuses an argument that's left over, as a bad argument" {
   command = each(
@@ -40,14 +18,14 @@ test "every command refuses an argument that's left over, as a bad argument" {
     "DRIVE 40",
     "PARK",
   )
-  var meter = Meter()
+  var meter = TestMeter()
   expect meter.send("{command} more") == "ERR bad_argument"
 }
 
 // ## The wheel and the clock
 
 test "the calibration can be read and set" {
-  var meter = Meter()
+  var meter = TestMeter()
   expect meter.send("CALIBRATION") == "OK 3600"
   pulses = each(500, 2_548, 1_000_000)
   expect meter.send("CALIBRATION {pulses}") == "OK"
@@ -60,14 +38,14 @@ test "a whole number may have leading zeros, and words may have spaces and tabs 
 }
 
 test "a bad calibration is refused" {
-  var meter = Meter()
+  var meter = TestMeter()
   pulses =
     each("0", "499", "1000001", "-600", "600.5", "600 600", "+900", "9e2", "99999999999999999999")
   expect meter.send("CALIBRATION {pulses}") == "ERR bad_argument"
 }
 
 test "the clock can be set, and moves with the pulses" {
-  var meter = Meter()
+  var meter = TestMeter()
   expect meter.send("CLOCK") == "OK 2027-01-01T12:00:00"
   expect meter.send("CLOCK 2028-02-28T23:59") == "OK"
   expect meter.send("PULSES 0 40x60 35") == "OK implausible_seconds=0"
@@ -80,7 +58,7 @@ test "the clock can be set back, as far as 1970" {
 }
 
 test "a bad time is refused" {
-  var meter = Meter()
+  var meter = TestMeter()
   now = each(
     "12:00:00",
     "2027-01-07",
@@ -94,7 +72,7 @@ test "a bad time is refused" {
 }
 
 test "a second with more pulses than 200 km/h gives is implausible" {
-  var meter = Meter()
+  var meter = TestMeter()
   expect meter.send("PULSES 200x9 201x3 0 72057594037927936") == "OK implausible_seconds=4"
   expect meter.send("CALIBRATION 1000") == "OK"
   expect meter.send("PULSES 56x9 57") == "OK implausible_seconds=1"
@@ -109,7 +87,7 @@ test "the pulses that 200 km/h gives are rounded up to a whole one" {
 }
 
 test "bad pulses are refused, and so is more than a day of them" {
-  var meter = Meter()
+  var meter = TestMeter()
   runs = each(
     "",
     "-1",
@@ -136,10 +114,8 @@ test "the clock stops at the end of the year 9999" {
 
 // ## Tariffs
 
-const day_tariff: Str = "TARIFF flag_fall=100 slow_kmh=10 per_km=40 per_minute=6"
-
 test "a tariff's fields may come in any order, and its rates may have paisa" {
-  var meter = Meter()
+  var meter = TestMeter()
   expect meter.send("TARIFF") == "ERR no_tariff"
   expect meter.send("TARIFF per_minute=3.2 per_km=42.75 slow_kmh=12 flag_fall=0") == "OK"
   expect meter.send("TARIFF") == "OK flag_fall=0 slow_kmh=12 per_km=42.75 per_minute=3.20"
@@ -163,7 +139,7 @@ test "a rate is any decimal number that comes to whole paisa" {
 }
 
 test "any other rate is refused, and is never rounded" {
-  field = each("per_km=40", "per_minute=6", "night_per_km=50", "night_per_minute=9")
+  field = each("per_km=40", "per_minute=6", "night_per_km=52.50", "night_per_minute=9")
   rate = each(
     ".",
     "e2",
@@ -182,7 +158,7 @@ test "any other rate is refused, and is never rounded" {
     "nan",
     "۴۰",
   )
-  var meter = Meter()
+  var meter = TestMeter()
   expect meter.send(night_tariff.replace(" {field}", " {field.cut('=').0}={rate}"))
     == "ERR bad_argument"
 }
@@ -204,14 +180,14 @@ test "a bad tariff is refused" {
     ("slow_kmh=10", "slow_kmh=0"),
     ("slow_kmh=10", "slow_kmh=201"),
   )
-  var meter = Meter()
+  var meter = TestMeter()
   expect meter.send(day_tariff.replace(good, bad)) == "ERR bad_argument"
 }
 
 test "any tariff that the meter shows can be loaded again" (tariff: Tariff) {
-  var meter = Meter()
+  var meter = TestMeter()
   expect meter.send("TARIFF {tariff_fields(tariff)}") == "OK"
-  expect meter.tariff == tariff
+  expect meter.state.tariff == tariff
 }
 
 // ## Rides
@@ -219,14 +195,12 @@ test "any tariff that the meter shows can be loaded again" (tariff: Tariff) {
 // Returns the fare of a ride on `day_tariff`, in which these requests are sent.
 fn fare_after(lines: [Str]) -> Int {
   var meter = meter_after([day_tariff, "HIRE"])
-  for line in lines { expect meter.send(line).starts_with("OK") }
+  meter.expect_ok(lines)
   meter.fare()
 }
 
-fn Meter.fare(self) -> Int { (@ride else panic("there's no ride")).fare() }
-
 test "a ride needs a tariff, and is hired once and ended once" {
-  var meter = Meter()
+  var meter = TestMeter()
   expect meter.send("FARE") == "OK status=vacant"
   expect meter.send("END") == "ERR no_ride"
   expect meter.send("HIRE") == "ERR no_tariff"
@@ -302,7 +276,7 @@ test "PAUSE and RESUME can be repeated, but need an open ride" {
   expect fare_after(["RESUME", "PAUSE", "PAUSE", "PULSES 0x60", "RESUME", "PULSES 0x60"]) == 106
 
   line = each("PAUSE", "RESUME")
-  var vacant = Meter(), ended = meter_after([day_tariff, "HIRE", "END"])
+  var vacant = TestMeter(), ended = meter_after([day_tariff, "HIRE", "END"])
   expect vacant.send(line) == "ERR no_ride"
   expect ended.send(line) == "ERR no_ride"
 }
@@ -312,10 +286,7 @@ test "PAUSE and RESUME can be repeated, but need an open ride" {
 test "an extra is added to an open ride, even a paused one, and to no other" {
   var meter = meter_after([day_tariff])
   expect meter.send("EXTRA toll 60") == "ERR no_ride"
-  for line in ["HIRE", "EXTRA toll 60", "PAUSE", "EXTRA toll 60", "END"] {
-    expect meter.send(line).starts_with("OK")
-  }
-
+  meter.expect_ok(["HIRE", "EXTRA toll 60", "PAUSE", "EXTRA toll 60", "END"])
   expect meter.send("EXTRA toll 60") == "ERR no_ride"
   expect meter.fare() == 220
   expect meter.send("HIRE") == "OK ride=2"
@@ -371,7 +342,7 @@ test "a badly named ride is a bad argument, whether or not a ride is open" {
     "ride=1 ride=1",
     "ride=1 more",
   )
-  var vacant = Meter(), hired = meter_after([day_tariff, "HIRE"])
+  var vacant = TestMeter(), hired = meter_after([day_tariff, "HIRE"])
   expect vacant.send("{command} {word}") == "ERR bad_argument"
   expect hired.send("{command} {word}") == "ERR bad_argument"
 }
@@ -386,12 +357,10 @@ test "wrong_ride comes after bad_argument, and before too_many_extras" {
 
 // ## Nights
 
-const night_tariff: Text = "{day_tariff} night=22:00-06:00 night_per_km=50 night_per_minute=9"
-
 test "a night needs its hours and both of its rates" {
   (good, bad) = each(
     (" night=22:00-06:00", ""),
-    (" night_per_km=50", ""),
+    (" night_per_km=52.50", ""),
     (" night_per_minute=9", ""),
     ("-06:00", ""),
     ("06:00", "22:00"),
@@ -401,13 +370,13 @@ test "a night needs its hours and both of its rates" {
     ("06:00", "06:00:30"),
     ("06:00", "06:00-07:00"),
   )
-  var meter = Meter()
+  var meter = TestMeter()
   expect meter.send(night_tariff.replace(good, bad)) == "ERR bad_argument"
 }
 
 test "the rates change on the second, at both ends of the night" {
   var meter = meter_after([night_tariff, "CLOCK 2027-01-07T21:59", "HIRE", "PULSES 60x180"])
-  expect meter.fare() == 100 + 1 * 40 + 2 * 50
+  expect meter.fare() == 100 + 1 * 40 + 105  // That's 2 km at 52.50.
 
   meter = meter_after([night_tariff, "CLOCK 2027-01-08T05:58", "HIRE", "PULSES 0x180"])
   expect meter.fare() == 100 + 2 * 9 + 1 * 6
@@ -443,21 +412,18 @@ test "a receipt has each kind of item, and later changes leave it alone" {
     "END",
   ])
   expected = """
-    OK items=7 status=ended ride=1 fare=567 seconds=838 implausible_seconds=3 paused_seconds=90 started=2027-01-07T21:55:00
+    OK items=7 status=ended ride=1 fare=581 seconds=838 implausible_seconds=3 paused_seconds=90 started=2027-01-07T21:55:00
     item=flag_fall rupees=100
     item=day_distance meters=2106 per_km=40.00 rupees=84
     item=day_time seconds=95 per_minute=6.00 rupees=9
-    item=night_distance meters=5666 per_km=50.00 rupees=283
+    item=night_distance meters=5666 per_km=52.50 rupees=297
     item=night_time seconds=45 per_minute=9.00 rupees=6
     item=extra name=toll rupees=60
     item=extra name=luggage rupees=25
     """
   expect meter.send("RECEIPT") == expected
 
-  for line in [day_tariff, "CALIBRATION 1000", "CLOCK 2027-01-08T12:00", "PULSES 20x60"] {
-    expect meter.send(line).starts_with("OK")
-  }
-
+  meter.expect_ok([day_tariff, "CALIBRATION 1000", "CLOCK 2027-01-08T12:00", "PULSES 20x60"])
   expect meter.send("RECEIPT") == expected
 }
 
@@ -480,11 +446,8 @@ test "a distance is priced by its pulses, and not by the receipt's rounded meter
 
 // ## Minimum fares
 
-const minimum_tariff: Text = "TARIFF minimum=150 flag_fall=100 slow_kmh=10 per_km=40 per_minute=6"
-  + " night=22:00-06:00 night_per_km=52.50 night_per_minute=9"
-
 test "a minimum may be given in any position, and is shown last" {
-  var words = minimum_tariff.replace(" minimum=150", "").words().map(word => "{word}")
+  var words = night_tariff.words().map(word => "{word}")
   words.insert(each(1..=8), "minimum=150")
   var meter = meter_after([words.join(" ")])
   expect meter.send("TARIFF")
@@ -612,7 +575,7 @@ test "the dearest ride that the limits allow is charged exactly, and can still b
 // ## Drives
 
 test "a drive needs no tariff, and each second falls due on the microsecond" {
-  var meter = Meter()
+  var meter = TestMeter()
   expect meter.send("DRIVE") == "OK status=parked seconds=0"
   expect meter.send("DRIVE pace=3 40 0x2 1000", at: 10s) == "OK"
   expect meter.send("DRIVE", at: 10s + 333_333us) == "OK status=driving kmh=40 pace=3 seconds=0"
@@ -765,7 +728,7 @@ test "a speed's share is of the meter's second, whatever the pace" {
 test "a second with two speeds is judged as a whole, as the ride stands when it falls due" {
   (kmh, pulses) = each((0, 0), (18, 9), (20, 10), (400, 200), (402, 201))
   var meter = meter_after([day_tariff, "DRIVE {kmh}"])
-  for line in ["DRIVE 0", "HIRE"] { expect meter.send(line, at: 500ms).starts_with("OK") }
+  meter.expect_ok(["DRIVE 0", "HIRE"], at: 500ms)
   var pulsed = meter_after([day_tariff, "HIRE", "PULSES {pulses}"])
   expect meter.send("RECEIPT", at: 1s) == pulsed.send("RECEIPT")
 }
@@ -779,15 +742,12 @@ test "a microsecond's distance carries to a later second, even through the laps 
   expect meter.send("HIRE", at: hired) == "OK ride=1"
   expect meter.send("DRIVE 91", at: hired + 1s - 1us) == "OK"
   expect meter.send("DRIVE", at: hired + 1s) == "OK status=finished seconds=1"
-  expect meter.ride?.day.pulses == 91
+  expect meter.state.ride?.day.pulses == 91
 }
 
 test "a stop drops the distance of the unfinished second" {
   var meter = meter_after([day_tariff, "HIRE", "DRIVE 180"])
-  for line in ["DRIVE 0", "PARK", "DRIVE 36"] {
-    expect meter.send(line, at: 500ms).starts_with("OK")
-  }
-
+  meter.expect_ok(["DRIVE 0", "PARK", "DRIVE 36"], at: 500ms)
   expect meter.send("RECEIPT", at: 1500ms).contains(" meters=10 ")
 }
 
@@ -795,7 +755,7 @@ test "a drive that follows a stopped one takes over no part of a second or of a 
   (route, stop) = each(("25x60", "PARK"), ("25x2", "DRIVE"))
   var meter = meter_after([day_tariff, "CALIBRATION 637", "DRIVE {route}"])
   expect meter.send(stop, at: 2900ms).ends_with(" seconds=2")  // That's 8.85 pulses.
-  for line in ["HIRE", "DRIVE 25x60"] { expect meter.send(line, at: 2900ms).starts_with("OK") }
+  meter.expect_ok(["HIRE", "DRIVE 25x60"], at: 2900ms)
   expect meter.send("DRIVE", at: 3900ms - 1us).ends_with(" seconds=0")
   expect meter.send("RECEIPT", at: 3900ms).contains(" meters=6 ")  // That's 4 pulses, and not 5.
 }
@@ -808,7 +768,7 @@ fn numbers(reply: Str, name: Str) -> List<Int> {
 }
 
 test "every reply agrees with a plain model, to the letter" (script: Script) {
-  var meter = Meter(), plain = Model()
+  var meter = TestMeter(), plain = Model()
   for step in script.all_steps() {
     expect meter.send(step.request()) == plain.apply(step)
     for (query, expected) in plain.answers() { expect meter.send(query) == expected }
@@ -819,7 +779,7 @@ test "every reply agrees with a plain model, to the letter" (script: Script) {
 }
 
 test "polling every second gives the same receipt as never polling" (script: Script) {
-  var quiet = Meter(), polled = Meter()
+  var quiet = TestMeter(), polled = TestMeter()
   for step in script.all_steps() {
     _ = quiet.send(step.request())
     if step is :pulses(runs) {
@@ -840,7 +800,7 @@ test "a ride that has reached the minimum gets the replies that it would with no
   script: Script,
   minimum: Rupees,
 ) {
-  var with_minimum = Meter(), without = Meter()
+  var with_minimum = TestMeter(), without = TestMeter()
   for step in script.all_steps() {
     if step is :load(prices) {
       _ = with_minimum.send(Step.load(Prices { ..prices, minimum }).request())
@@ -850,7 +810,7 @@ test "a ride that has reached the minimum gets the replies that it would with no
       _ = without.send(step.request())
     }
 
-    latest = without.ride else continue
+    latest = without.state.ride else continue
     extras = latest.extras.sum(extra => extra.rupees)
     if without.fare() - extras >= minimum {
       for query in ["FARE", "RECEIPT"] { expect with_minimum.send(query) == without.send(query) }
@@ -868,7 +828,7 @@ test "drives agree with a plain model, whenever the requests come" (
   // The actions begin between rides or in one, and each may be followed by every query.
   is_hired = each(false, true)
   is_polled = each(false, true)
-  var meter = Meter(), plain = Model(), at = 0s
+  var meter = TestMeter(), plain = Model(), at = 0s
   expect meter.send("CALIBRATION {pulses_per_km}") == plain.apply(:calibrate(pulses_per_km))
   for step in script.all_steps().first_items(if is_hired { 3 } else { 2 }) {
     expect meter.send(step.request()) == plain.apply(step)
@@ -912,5 +872,5 @@ test "however a slider moves, a ride has just the pulses that an odometer shows"
 
   expect meter.send("END", at)
     .ends_with(" seconds={meter_micros / 1_000_000} implausible_seconds=0")
-  expect meter.ride?.day.pulses == reading.mul_div(calibration, 3_600 * 1_000_000, :floor)
+  expect meter.state.ride?.day.pulses == reading.mul_div(calibration, 3_600 * 1_000_000, :floor)
 }

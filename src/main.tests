@@ -3,12 +3,10 @@ import tasks
 import server/scenarios {
   Checkpoint, checkpoint, close, move_clock, send_sigterm, wait, write_bytes,
 }
+import ./helpers { day_tariff, minimum_tariff, night_tariff }
 import ./model { Model, Script }
 
 with scenarios
-
-const tariff: Str = "TARIFF flag_fall=100 slow_kmh=10 per_km=40 per_minute=6"
-const night_tariff: Text = "{tariff} night=22:00-06:00 night_per_km=52.50 night_per_minute=9"
 
 fn with_server(scenario: fn()) {
   scenarios.run(main, settings: ["--listen", "127.0.0.1:8090"], scenario)
@@ -93,7 +91,7 @@ fn has_timed_out(connection: Str) -> Bool {
 
 test "a connection is closed after a silent hour, and its ride stays open" {
   with_server(() => {
-    expect send("app", "{tariff}\nHIRE") == "OK\nOK ride=1"
+    expect send("app", "{day_tariff}\nHIRE") == "OK\nOK ride=1"
     wait(1h - 2s)
     expect send("app", "PAUSE") == "OK"  // The hour starts again.
     wait(1h - 2s)
@@ -189,7 +187,7 @@ test "pulses that are refused partway change nothing" {
 test "no refusal changes an open ride, even partway through its line" {
   status_change = each("RESUME", "PAUSE")
   with_server(() => {
-    expect send("app", "{tariff}\nCLOCK 9999-12-31T23:55\nHIRE") == "OK\nOK\nOK ride=1"
+    expect send("app", "{day_tariff}\nCLOCK 9999-12-31T23:55\nHIRE") == "OK\nOK\nOK ride=1"
     expect send("app", "PULSES 60x60\n{status_change}") == "OK implausible_seconds=0\nOK"
     expect_refusal("PULSES 60x60 0x60 900x60 60x60", "clock_at_end")
     expect_refusal("PULSES 60x60 five", "bad_argument")
@@ -197,7 +195,7 @@ test "no refusal changes an open ride, even partway through its line" {
     expect_refusal("EXTRA toll 100001", "bad_argument")
     expect_refusal("END now", "bad_argument")
     for request in [
-      tariff.replace("40", "80"),
+      day_tariff.replace("40", "80"),
       "CALIBRATION 1800",
       "CLOCK 2027-01-07T12:00",
       "HIRE",
@@ -214,7 +212,7 @@ test "no refusal changes an open ride, even partway through its line" {
 test "pulses that would take a ride past 30 days change nothing, and those that fit still count" {
   set_time_limit(120s)
   with_server(() => {
-    expect send("app", "{tariff}\nHIRE") == "OK\nOK ride=1"
+    expect send("app", "{day_tariff}\nHIRE") == "OK\nOK ride=1"
     for seconds in List.filled(29, 86_400) + [86_280] {
       expect send("wheel", "PULSES 0x{seconds}") == "OK implausible_seconds=0"
     }
@@ -297,7 +295,7 @@ test "wherever a stream stalls, its whole lines are run, and it's told why it's 
 
 test "a ride outlives the app's connection, and half a line isn't run" {
   with_server(() => {
-    expect send("app", "{tariff}\nHIRE") == "OK\nOK ride=1"
+    expect send("app", "{day_tariff}\nHIRE") == "OK\nOK ride=1"
     _ = write_bytes("app", "EXTRA toll 6", 1s)
     close("app")
     expect send("wheel", "PULSES 60x60") == "OK implausible_seconds=0"
@@ -335,7 +333,7 @@ test "a late command that names its ride leaves the next passenger alone" {
 // With `only: []` there are no faults, and just the order of the server's tasks changes.
 test "of several clients that hire at once, only one gets a ride" {
   with_server(() => {
-    expect send("owner", tariff) == "OK"
+    expect send("owner", day_tariff) == "OK"
     replies = simulate(only: [], () => tasks.map_index(3, i => send("app-{i}", "HIRE")))
     expect replies.sorted() == ["ERR ride_open", "ERR ride_open", "OK ride=1"]
   })
@@ -343,7 +341,7 @@ test "of several clients that hire at once, only one gets a ride" {
 
 test "commands that name a ride, and race with the next HIRE, never reach the next ride" {
   with_server(() => {
-    expect send("app", "{tariff}\nHIRE") == "OK\nOK ride=1"
+    expect send("app", "{day_tariff}\nHIRE") == "OK\nOK ride=1"
     requests = ["EXTRA toll 60 ride=1", "PAUSE ride=1", "END ride=1", "END ride=1\nHIRE"]
     replies =
       simulate(only: [], () => tasks.map_index(requests.size, i => send("app-{i}", requests[i])))
@@ -355,7 +353,7 @@ test "commands that name a ride, and race with the next HIRE, never reach the ne
 
 test "a calibration that races with HIRE applies to the whole ride, or is refused" {
   with_server(() => {
-    expect send("owner", tariff) == "OK"
+    expect send("owner", day_tariff) == "OK"
     (calibrated, _) = simulate(
       only: [],
       () => tasks.all(
@@ -371,7 +369,7 @@ test "a calibration that races with HIRE applies to the whole ride, or is refuse
 
 test "a line of pulses that races with a poll and with END is counted whole, or not at all" {
   with_server(() => {
-    expect send("app", "{tariff}\nHIRE") == "OK\nOK ride=1"
+    expect send("app", "{day_tariff}\nHIRE") == "OK\nOK ride=1"
     replies = simulate(
       only: [],
       () => tasks.map(
@@ -520,7 +518,7 @@ test "a repeating drive outlasts refused requests and a new tariff" {
       expect send("app", request) == "ERR driving"
     }
 
-    expect send("app", tariff) == "OK"
+    expect send("app", day_tariff) == "OK"
     expect send("app", "HIRE") == "OK ride=1"
     expect send("app", "CALIBRATION 3000") == "ERR ride_open"
     for route in ["1001", "pace=0 40", "repeat", "repeat pace=2 40", "0x86400 0"] {
@@ -556,8 +554,7 @@ test "a drive stops when a ride reaches 30 days, and the ride can still be ended
 
 test "a driven ride has the minimum too, and its day and night both count toward it" {
   with_server(() => {
-    with_minimum = "{night_tariff} minimum=150"
-    setup: List<Str> = [with_minimum, "CLOCK 2027-01-07T21:59:30", "HIRE"]
+    setup: List<Str> = [minimum_tariff, "CLOCK 2027-01-07T21:59:30", "HIRE"]
     wait_until(start_drive(setup, "pace=600 90x40"), 1s)
     expect send("app", "FARE") == "OK status=hired ride=1 fare=150 seconds=40 implausible_seconds=0"
     expect send("wheel", "PULSES 90x10") == "OK implausible_seconds=0"
