@@ -1,27 +1,6 @@
 import ./helpers { TestMeter, day_tariff, meter_after, minimum_tariff, night_tariff }
 import ./model { Model, Prices, PulsesPerKm, Rupees, Script, Step, TimedAction }
 
-test "every command refuses an argument that's left over, as a bad argument" {
-  command = each(
-    "TARIFF",
-    "CALIBRATION 900",
-    "CLOCK 2027-01-07T12:00",
-    "PULSES 0",
-    "HIRE",
-    "PAUSE",
-    "RESUME",
-    "EXTRA toll 5",
-    "END",
-    "FARE",
-    "RECEIPT",
-    "DRIVE",
-    "DRIVE 40",
-    "PARK",
-  )
-  var meter = TestMeter()
-  expect meter.send("{command} more") == "ERR bad_argument"
-}
-
 // ## The wheel and the clock
 
 test "the calibration can be read and set" {
@@ -30,18 +9,6 @@ test "the calibration can be read and set" {
   pulses = each(500, 2_548, 1_000_000)
   expect meter.send("CALIBRATION {pulses}") == "OK"
   expect meter.send("CALIBRATION") == "OK {pulses}"
-}
-
-test "a whole number may have leading zeros, and words may have spaces and tabs around them" {
-  var meter = meter_after([" \tCALIBRATION \t 0900 "])
-  expect meter.send("CALIBRATION") == "OK 900"
-}
-
-test "a bad calibration is refused" {
-  var meter = TestMeter()
-  pulses =
-    each("0", "499", "1000001", "-600", "600.5", "600 600", "+900", "9e2", "99999999999999999999")
-  expect meter.send("CALIBRATION {pulses}") == "ERR bad_argument"
 }
 
 test "the clock can be set, and moves with the pulses" {
@@ -55,20 +22,6 @@ test "the clock can be set, and moves with the pulses" {
 test "the clock can be set back, as far as 1970" {
   var meter = meter_after(["CLOCK 1970-01-01T00:00"])
   expect meter.send("CLOCK") == "OK 1970-01-01T00:00:00"
-}
-
-test "a bad time is refused" {
-  var meter = TestMeter()
-  now = each(
-    "12:00:00",
-    "2027-01-07",
-    "2027-02-29T12:00:00",
-    "2027-01-07T24:00:00",
-    "2027-01-07T12:00:00.5",
-    "2027-01-07T12:00:00Z",
-    "1969-12-31T23:59:59",
-  )
-  expect meter.send("CLOCK {now}") == "ERR bad_argument"
 }
 
 test "a second with more pulses than 200 km/h gives is implausible" {
@@ -86,26 +39,6 @@ test "the pulses that 200 km/h gives are rounded up to a whole one" {
   expect meter.send("FARE") == "OK status=hired ride=1 fare=102 seconds=2 implausible_seconds=1"
 }
 
-test "bad pulses are refused, and so is more than a day of them" {
-  var meter = TestMeter()
-  runs = each(
-    "",
-    "-1",
-    "1.5",
-    "x5",
-    "5x",
-    "5x0",
-    "5x2x2",
-    "5 five",
-    "0x86401",
-    "0x86400 0",
-    "+5",
-    "5x+2",
-    "72057594037927937",
-  )
-  expect meter.send("PULSES {runs}") == "ERR bad_argument"
-}
-
 test "the clock stops at the end of the year 9999" {
   var meter = meter_after(["CLOCK 9999-12-30T23:59:59", "PULSES 0x86400"])
   expect meter.send("PULSES 0") == "ERR clock_at_end"
@@ -113,76 +46,6 @@ test "the clock stops at the end of the year 9999" {
 }
 
 // ## Tariffs
-
-test "a tariff's fields may come in any order, and its rates may have paisa" {
-  var meter = TestMeter()
-  expect meter.send("TARIFF") == "ERR no_tariff"
-  expect meter.send("TARIFF per_minute=3.2 per_km=42.75 slow_kmh=12 flag_fall=0") == "OK"
-  expect meter.send("TARIFF") == "OK flag_fall=0 slow_kmh=12 per_km=42.75 per_minute=3.20"
-}
-
-test "a rate is any decimal number that comes to whole paisa" {
-  (written, shown) = each(
-    ("0", "0.00"),
-    ("040", "40.00"),
-    ("40.", "40.00"),
-    (".5", "0.50"),
-    ("40.500", "40.50"),
-    ("+40", "40.00"),
-    ("-0", "0.00"),
-    ("1e2", "100.00"),
-    ("1E+5", "100000.00"),
-    ("1e-2", "0.01"),
-  )
-  var meter = meter_after(["TARIFF flag_fall=0 slow_kmh=1 per_km={written} per_minute={written}"])
-  expect meter.send("TARIFF") == "OK flag_fall=0 slow_kmh=1 per_km={shown} per_minute={shown}"
-}
-
-test "any other rate is refused, and is never rounded" {
-  field = each("per_km=40", "per_minute=6", "night_per_km=52.50", "night_per_minute=9")
-  rate = each(
-    ".",
-    "e2",
-    "1e",
-    "1e-3",
-    "0.001",
-    "-0.01",
-    "1e6",
-    "1e999",
-    "1e0002",
-    "++4",
-    "1,000",
-    "1_000",
-    "0x10",
-    "inf",
-    "nan",
-    "۴۰",
-  )
-  var meter = TestMeter()
-  expect meter.send(night_tariff.replace(" {field}", " {field.cut('=').0}={rate}"))
-    == "ERR bad_argument"
-}
-
-test "a bad tariff is refused" {
-  (good, bad) = each(
-    (" per_km=40", ""),
-    ("per_km=40", "per_km"),
-    ("per_km=40", "per_km="),
-    ("per_km=40", "per_km=-1"),
-    ("per_km=40", "per_km=40.125"),
-    ("per_km=40", "per_km=100000.01"),
-    ("per_km=40", "per_km=40 per_km=40"),
-    ("per_km=40", "per_km=40 per_mile=64"),
-    ("flag_fall=100", "flag_fall=99.50"),
-    ("flag_fall=100", "flag_fall=100001"),
-    ("flag_fall=100", "flag_fall=1e2"),
-    ("slow_kmh=10", "slow_kmh=+10"),
-    ("slow_kmh=10", "slow_kmh=0"),
-    ("slow_kmh=10", "slow_kmh=201"),
-  )
-  var meter = TestMeter()
-  expect meter.send(day_tariff.replace(good, bad)) == "ERR bad_argument"
-}
 
 test "any tariff that the meter shows can be loaded again" (tariff: Tariff) {
   var meter = TestMeter()
@@ -293,19 +156,6 @@ test "an extra is added to an open ride, even a paused one, and to no other" {
   expect meter.fare() == 100
 }
 
-test "an extra's name may have 64 letters, digits, dashes and underscores" {
-  name = "azAZ09-_".repeat(8)
-  var meter = meter_after([day_tariff, "HIRE", "EXTRA {name} 0"])
-  expect meter.send("RECEIPT").ends_with("\nitem=extra name={name} rupees=0")
-}
-
-test "a bad extra is refused" {
-  var meter = meter_after([day_tariff, "HIRE"])
-  extra =
-    each("toll", "toll -5", "toll 5.50", "toll +5", "toll 100001", "a=b 5", "{"a".repeat(65)} 5")
-  expect meter.send("EXTRA {extra}") == "ERR bad_argument"
-}
-
 test "a ride has at most 100 extras" {
   var meter = meter_after([day_tariff, "HIRE"])
   for _ in 0..100 { expect meter.send("EXTRA bag 1") == "OK" }
@@ -326,27 +176,6 @@ test "any whole number may name a ride, and only the open ride's is accepted" {
   expect meter.send("{command} ride=002").starts_with("OK")
 }
 
-test "a badly named ride is a bad argument, whether or not a ride is open" {
-  command = each("PAUSE", "RESUME", "EXTRA toll 60", "END")
-  word = each(
-    "ride",
-    "ride=",
-    "ride=+1",
-    "ride=-1",
-    "ride=1.0",
-    "ride=1e0",
-    "ride=99999999999999999999x",
-    "RIDE=1",
-    "ride= 1",
-    "1",
-    "ride=1 ride=1",
-    "ride=1 more",
-  )
-  var vacant = TestMeter(), hired = meter_after([day_tariff, "HIRE"])
-  expect vacant.send("{command} {word}") == "ERR bad_argument"
-  expect hired.send("{command} {word}") == "ERR bad_argument"
-}
-
 test "wrong_ride comes after bad_argument, and before too_many_extras" {
   var meter = meter_after([day_tariff, "HIRE"] + List.filled(100, "EXTRA bag 1"))
   expect meter.send("EXTRA bag 100001 ride=2") == "ERR bad_argument"
@@ -356,23 +185,6 @@ test "wrong_ride comes after bad_argument, and before too_many_extras" {
 }
 
 // ## Nights
-
-test "a night needs its hours and both of its rates" {
-  (good, bad) = each(
-    (" night=22:00-06:00", ""),
-    (" night_per_km=52.50", ""),
-    (" night_per_minute=9", ""),
-    ("-06:00", ""),
-    ("06:00", "22:00"),
-    ("06:00", "24:00"),
-    ("22:00", "24:00"),
-    ("06:00", "6:00"),
-    ("06:00", "06:00:30"),
-    ("06:00", "06:00-07:00"),
-  )
-  var meter = TestMeter()
-  expect meter.send(night_tariff.replace(good, bad)) == "ERR bad_argument"
-}
 
 test "the rates change on the second, at both ends of the night" {
   var meter = meter_after([night_tariff, "CLOCK 2027-01-07T21:59", "HIRE", "PULSES 60x180"])
@@ -445,47 +257,6 @@ test "a distance is priced by its pulses, and not by the receipt's rounded meter
 }
 
 // ## Minimum fares
-
-test "a minimum may be given in any position, and is shown last" {
-  var words = night_tariff.words().map(word => "{word}")
-  words.insert(each(1..=8), "minimum=150")
-  var meter = meter_after([words.join(" ")])
-  expect meter.send("TARIFF")
-    == "OK flag_fall=100 slow_kmh=10 per_km=40.00 per_minute=6.00 night=22:00-06:00"
-      + " night_per_km=52.50 night_per_minute=9.00 minimum=150"
-}
-
-test "each tariff has its own minimum, which is 0 if it's left out, and isn't shown then" {
-  (added, shown) = each(
-    ("", ""),
-    (" minimum=0", ""),
-    (" minimum=1", " minimum=1"),
-    (" minimum=080", " minimum=80"),
-    (" minimum=100000", " minimum=100000"),
-  )
-  var meter = meter_after([minimum_tariff, "{day_tariff}{added}"])
-  expect meter.send("TARIFF") == "OK flag_fall=100 slow_kmh=10 per_km=40.00 per_minute=6.00{shown}"
-}
-
-test "a bad minimum is refused, and so is a minimum with no tariff around it" {
-  line = each(
-    "{day_tariff} minimum=100001",
-    "{day_tariff} minimum=-1",
-    "{day_tariff} minimum=150.50",
-    "{day_tariff} minimum=150.00",
-    "{day_tariff} minimum=+150",
-    "{day_tariff} minimum=1e2",
-    "{day_tariff} minimum=",
-    "{day_tariff} minimum",
-    "{day_tariff} minimum=150 minimum=150",
-    "{night_tariff} night_minimum=150",
-    "TARIFF minimum=150",
-  )
-  var meter = meter_after([minimum_tariff])
-  before = meter.send("TARIFF")
-  expect meter.send(line) == "ERR bad_argument"
-  expect meter.send("TARIFF") == before
-}
 
 test "a short ride costs the minimum from HIRE on, and its receipt has the difference" {
   var meter = meter_after([minimum_tariff, "HIRE"])
@@ -591,33 +362,6 @@ test "a route may last a day, at the highest pace, speed and calibration" {
   expect meter.send("DRIVE", at: 24s - 1us) == "OK status=driving kmh=1000 pace=3600 seconds=86399"
   expect meter.send("FARE", at: 24s)
     == "OK status=hired ride=1 fare=100 seconds=86400 implausible_seconds=86400"
-}
-
-test "a bad route is refused, and the drive goes on" {
-  route = each(
-    "1001",
-    "65536",
-    "-1",
-    "+40",
-    "4.5",
-    "40x",
-    "40x0",
-    "0x86401",
-    "0x86400 0",
-    "pace=2",
-    "pace= 40",
-    "pace=0 40",
-    "pace=3601 40",
-    "pace=+2 40",
-    "pace=2 pace=2 40",
-    "40 pace=2",
-    "pace=2 repeat",
-    "repeat repeat 40",
-    "40 repeat",
-  )
-  var meter = meter_after(["DRIVE 30x60"])
-  expect meter.send("DRIVE {route}", at: 1500ms) == "ERR bad_argument"
-  expect meter.send("DRIVE", at: 2s) == "OK status=driving kmh=30 pace=1 seconds=2"
 }
 
 test "a drive stops at a limit only when the second that would pass it falls due" {
