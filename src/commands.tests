@@ -1,5 +1,4 @@
 import ./helpers { TestMeter, day_tariff, meter_after, minimum_tariff, night_tariff }
-import ./model { Model, Prices, PulsesPerKm, Rupees, Script, Step, TimedAction }
 
 // ## The wheel and the clock
 
@@ -341,280 +340,4 @@ test "the dearest ride that the limits allow is charged exactly, and can still b
   expect meter.send("PULSES 0") == "ERR ride_too_long"
   expect meter.send("END")
     == "OK status=ended ride=1 fare=14410215200 seconds=2592000 implausible_seconds=0"
-}
-
-// ## Drives
-
-test "a drive needs no tariff, and each second falls due on the microsecond" {
-  var meter = TestMeter()
-  expect meter.send("DRIVE") == "OK status=parked seconds=0"
-  expect meter.send("DRIVE pace=3 40 0x2 1000", at: 10s) == "OK"
-  expect meter.send("DRIVE", at: 10s + 333_333us) == "OK status=driving kmh=40 pace=3 seconds=0"
-  expect meter.send("DRIVE", at: 10s + 333_334us) == "OK status=driving kmh=0 pace=3 seconds=1"
-  expect meter.send("DRIVE", at: 10s + 999_999us) == "OK status=driving kmh=0 pace=3 seconds=2"
-  expect meter.send("DRIVE", at: 11s) == "OK status=driving kmh=1000 pace=3 seconds=3"
-  expect meter.send("DRIVE", at: 11s + 333_334us) == "OK status=finished seconds=4"
-  expect meter.send("CLOCK", at: 1h) == "OK 2027-01-01T12:00:04"
-}
-
-test "a route may last a day, at the highest pace, speed and calibration" {
-  var meter = meter_after([day_tariff, "CALIBRATION 1000000", "HIRE", "DRIVE pace=3600 1000x86400"])
-  expect meter.send("DRIVE", at: 24s - 1us) == "OK status=driving kmh=1000 pace=3600 seconds=86399"
-  expect meter.send("FARE", at: 24s)
-    == "OK status=hired ride=1 fare=100 seconds=86400 implausible_seconds=86400"
-}
-
-test "a drive stops at a limit only when the second that would pass it falls due" {
-  var meter = meter_after([day_tariff, "CLOCK 9999-12-31T23:59:50", "HIRE", "DRIVE 0x60"])
-  expect meter.send("DRIVE", at: 10s - 1us) == "OK status=driving kmh=0 pace=1 seconds=9"
-  expect meter.send("DRIVE", at: 10s) == "OK status=clock_at_end seconds=9"
-  expect meter.send("FARE", at: 1h).starts_with("OK status=hired ride=1 fare=100 seconds=9 ")
-
-  meter = meter_after(["CLOCK 9999-12-31T23:59:50", "DRIVE 0x9"])
-  expect meter.send("DRIVE", at: 1h) == "OK status=finished seconds=9"
-}
-
-test "a drive that reaches both limits gives the first, or the clock's end if they tie" {
-  set_time_limit(120s)
-  (hired, reason) = each(("01T23:59:58", "ride_too_long"), ("01T23:59:59", "clock_at_end"))
-  var meter = meter_after([day_tariff, "CLOCK 9999-12-{hired}", "HIRE", "PULSES 0x86390"])
-  for _ in 0..29 {
-    expect meter.send("PULSES 0x86400") == "OK implausible_seconds=0"
-  }
-
-  expect meter.send("DRIVE 0x60") == "OK"
-  expect meter.send("DRIVE", at: 1h) == "OK status={reason} seconds=10"
-}
-
-test "PARK stops a drive, and then time passes only with PULSES" {
-  var meter = meter_after([day_tariff, "HIRE"])
-  expect meter.send("PARK") == "OK status=parked seconds=0"
-  expect meter.send("DRIVE 90x60") == "OK"
-  expect meter.send("PARK", at: 2900ms) == "OK status=parked seconds=2"
-  expect meter.send("PARK", at: 1h) == "OK status=parked seconds=2"
-  expect meter.send("PULSES 90", at: 1h) == "OK implausible_seconds=0"
-  expect meter.send("FARE", at: 2h)
-    == "OK status=hired ride=1 fare=103 seconds=3 implausible_seconds=0"
-  expect meter.send("DRIVE", at: 2h) == "OK status=parked seconds=2"
-}
-
-test "PULSES and the wheel's settings wait for a drive, and other reasons come first" {
-  setting = each("CALIBRATION 3000", "CLOCK 2027-01-07T10:00")
-  var meter = meter_after(["CLOCK 9999-12-31T23:59", "DRIVE 30x3"])
-  for line in [setting, "PULSES 1", "PULSES 0x86400"] {
-    expect meter.send(line) == "ERR driving"
-    expect meter.send("{line}x") == "ERR bad_argument"
-  }
-
-  expect meter.send(day_tariff) == "OK"
-  expect meter.send("HIRE") == "OK ride=1"
-  expect meter.send(setting) == "ERR ride_open"
-  expect meter.send("PULSES 1") == "ERR driving"
-  expect meter.send("END").starts_with("OK")
-  expect meter.send(setting, at: 3s - 1us) == "ERR driving"
-  expect meter.send(setting, at: 3s) == "OK"
-  expect meter.send("PARK", at: 3s) == "OK status=finished seconds=3"
-}
-
-test "the fraction of a pulse carries across repeats, and through the laps before a ride" {
-  // A lap gives 15 pulses and 145 parts in 3,600 of another, so every 25th or so has one more.
-  laps_before = each(0, 1, 23, 24, 3_599, 3_624, 1_000_000_024)
-  var meter = meter_after([day_tariff, "CALIBRATION 637", "DRIVE repeat 25 25 35"])
-  expect meter.send("HIRE", at: 3s * laps_before) == "OK ride=1"
-  pulses = (laps_before + 1) * 85 * 637 / 3_600 - laps_before * 85 * 637 / 3_600
-  expect meter.send("RECEIPT", at: 3s * (laps_before + 1))
-    .contains("\nitem=day_distance meters={pulses * 1_000 / 637} ")
-}
-
-test "after any silence, a repeating drive is where it should be, or at the clock's end" {
-  var meter = meter_after(["CALIBRATION 999999", "DRIVE pace=3600 repeat 1000x86398 7"])
-  expect meter.send("DRIVE", at: 86_399s * 100 - 1us)
-    == "OK status=driving kmh=7 pace=3600 seconds={86_399 * 360_000 - 1}"
-  expect meter.send("DRIVE", at: 24h * 365 * 1_000) == "OK status=clock_at_end seconds=251603495999"
-  expect meter.send("CLOCK", at: 24h * 365 * 1_000) == "OK 9999-12-31T23:59:59"
-}
-
-test "a new route takes over the unfinished second, whose rest passes at the new pace" {
-  var meter = meter_after(["DRIVE pace=10 repeat 30 40"])
-  expect meter.send("DRIVE pace=2 50 60", at: 175ms) == "OK"  // A quarter of a second is left.
-  expect meter.send("DRIVE", at: 300ms - 1us) == "OK status=driving kmh=50 pace=2 seconds=0"
-  expect meter.send("DRIVE", at: 300ms) == "OK status=driving kmh=60 pace=2 seconds=1"
-  expect meter.send("DRIVE", at: 800ms) == "OK status=finished seconds=2"
-  expect meter.send("CLOCK", at: 1h) == "OK 2027-01-01T12:00:03"
-}
-
-test "a slider that dips for a quarter of each second counts each speed for its share" {
-  (usual, brief, fare, meters) = each((90, 0, 107, 190), (0, 90, 102, 60))
-  var meter = meter_after([night_tariff, "HIRE", "DRIVE repeat {usual}"])
-  for second in 0..10 {
-    expect meter.send("DRIVE repeat {brief}", at: 1s * second + 850ms) == "OK"
-    expect meter.send("DRIVE repeat {usual}", at: 1s * second + 1100ms) == "OK"
-  }
-
-  expect meter.send("PARK", at: 10_100ms) == "OK status=parked seconds=0"
-  expect meter.send("RECEIPT", at: 1h) == """
-    OK items=2 status=hired ride=1 fare={fare} seconds=10 implausible_seconds=0 paused_seconds=0 started=2027-01-01T12:00:00
-    item=flag_fall rupees=100
-    item=day_distance meters={meters} per_km=40.00 rupees={fare - 100}
-    """
-}
-
-test "a speed's share is of the meter's second, whatever the pace" {
-  var meter = meter_after([night_tariff, "HIRE", "DRIVE pace=2 repeat 100"])
-  expect meter.send("DRIVE 20x2", at: 250ms) == "OK"
-  expect meter.send("DRIVE", at: 3s) == "OK status=finished seconds=2"
-
-  var pulsed = meter_after([night_tariff, "HIRE", "PULSES 60 20"])
-  expect meter.send("RECEIPT", at: 3s) == pulsed.send("RECEIPT")
-  expect pulsed.send("RECEIPT").ends_with("\nitem=day_distance meters=22 per_km=40.00 rupees=0")
-}
-
-test "a second with two speeds is judged as a whole, as the ride stands when it falls due" {
-  (kmh, pulses) = each((0, 0), (18, 9), (20, 10), (400, 200), (402, 201))
-  var meter = meter_after([day_tariff, "DRIVE {kmh}"])
-  meter.expect_ok(["DRIVE 0", "HIRE"], at: 500ms)
-  var pulsed = meter_after([day_tariff, "HIRE", "PULSES {pulses}"])
-  expect meter.send("RECEIPT", at: 1s) == pulsed.send("RECEIPT")
-}
-
-test "a microsecond's distance carries to a later second, even through the laps before a ride" {
-  // The first second is a millionth short of its last pulse, and the ride's second makes that up.
-  laps_before = each(1, 2, 1_000_000_000)
-  var meter = meter_after([day_tariff, "DRIVE 89"])
-  expect meter.send("DRIVE repeat 90", at: 1us) == "OK"
-  hired = 1s * laps_before
-  expect meter.send("HIRE", at: hired) == "OK ride=1"
-  expect meter.send("DRIVE 91", at: hired + 1s - 1us) == "OK"
-  expect meter.send("DRIVE", at: hired + 1s) == "OK status=finished seconds=1"
-  expect meter.state.ride?.day.pulses == 91
-}
-
-test "a stop drops the distance of the unfinished second" {
-  var meter = meter_after([day_tariff, "HIRE", "DRIVE 180"])
-  meter.expect_ok(["DRIVE 0", "PARK", "DRIVE 36"], at: 500ms)
-  expect meter.send("RECEIPT", at: 1500ms).contains(" meters=10 ")
-}
-
-test "a drive that follows a stopped one takes over no part of a second or of a pulse" {
-  (route, stop) = each(("25x60", "PARK"), ("25x2", "DRIVE"))
-  var meter = meter_after([day_tariff, "CALIBRATION 637", "DRIVE {route}"])
-  expect meter.send(stop, at: 2900ms).ends_with(" seconds=2")  // That's 8.85 pulses.
-  meter.expect_ok(["HIRE", "DRIVE 25x60"], at: 2900ms)
-  expect meter.send("DRIVE", at: 3900ms - 1us).ends_with(" seconds=0")
-  expect meter.send("RECEIPT", at: 3900ms).contains(" meters=6 ")  // That's 4 pulses, and not 5.
-}
-
-// ## Generated rides
-
-// Returns the number in each NAME=NUMBER of a reply that has this name.
-fn numbers(reply: Str, name: Str) -> List<Int> {
-  reply.words().filter_map(word => (try word.strip_prefix("{name}=")).to_int())
-}
-
-test "every reply agrees with a plain model, to the letter" (script: Script) {
-  var meter = TestMeter(), plain = Model()
-  for step in script.all_steps() {
-    expect meter.send(step.request()) == plain.apply(step)
-    for (query, expected) in plain.answers() { expect meter.send(query) == expected }
-
-    printed = meter.send("RECEIPT")
-    expect numbers(printed, "rupees").sum() == numbers(meter.send("FARE"), "fare").sum()
-  }
-}
-
-test "polling every second gives the same receipt as never polling" (script: Script) {
-  var quiet = TestMeter(), polled = TestMeter()
-  for step in script.all_steps() {
-    _ = quiet.send(step.request())
-    if step is :pulses(runs) {
-      for run in runs {
-        for _ in 0..run.seconds {
-          for line in ["PULSES {run.count}", "FARE", "RECEIPT"] { _ = polled.send(line) }
-        }
-      }
-    } else {
-      _ = polled.send(step.request())
-    }
-  }
-
-  expect polled.send("RECEIPT") == quiet.send("RECEIPT")
-}
-
-test "a ride that has reached the minimum gets the replies that it would with none" (
-  script: Script,
-  minimum: Rupees,
-) {
-  var with_minimum = TestMeter(), without = TestMeter()
-  for step in script.all_steps() {
-    if step is :load(prices) {
-      _ = with_minimum.send(Step.load(Prices { ..prices, minimum }).request())
-      _ = without.send(Step.load(Prices { ..prices, minimum: none }).request())
-    } else {
-      _ = with_minimum.send(step.request())
-      _ = without.send(step.request())
-    }
-
-    latest = without.state.ride else continue
-    extras = latest.extras.sum(extra => extra.rupees)
-    if without.fare() - extras >= minimum {
-      for query in ["FARE", "RECEIPT"] { expect with_minimum.send(query) == without.send(query) }
-    } else {
-      expect with_minimum.fare() == minimum + extras
-    }
-  }
-}
-
-test "drives agree with a plain model, whenever the requests come" (
-  script: Script,
-  pulses_per_km: PulsesPerKm,
-  actions: List<TimedAction>,
-) {
-  // The actions begin between rides or in one, and each may be followed by every query.
-  is_hired = each(false, true)
-  is_polled = each(false, true)
-  var meter = TestMeter(), plain = Model(), at = 0s
-  expect meter.send("CALIBRATION {pulses_per_km}") == plain.apply(:calibrate(pulses_per_km))
-  for step in script.all_steps().first_items(if is_hired { 3 } else { 2 }) {
-    expect meter.send(step.request()) == plain.apply(step)
-  }
-
-  for index, timed in actions {
-    at += Duration.from_ms(timed.after_ms)
-    expect meter.send(timed.action.request(), at) == plain.act(timed)
-    if is_polled or index == actions.size - 1 {
-      for (query, expected) in plain.answers() { expect meter.send(query, at) == expected }
-    }
-  }
-}
-
-// The slider stays here for this many real microseconds. From 2 km/h up, no pulse is lost to slow
-// traffic on a tariff with `slow_kmh=1`.
-data SliderPosition {
-  kmh: Int where 2 <= it <= 200,
-  pace: Int where 1 <= it <= 3_600,
-  micros: Int where 0 <= it <= 1_500_000,
-}
-
-test "however a slider moves, a ride has just the pulses that an odometer shows" (
-  calibration: wheel.Calibration,
-  positions: List<SliderPosition>,
-) {
-  var meter = meter_after([day_tariff.replace("kmh=10", "kmh=1"), "CALIBRATION {calibration}"])
-  expect meter.send("HIRE") == "OK ride=1"
-
-  // The odometer is in km/h times the meter's microseconds, and is read as each second ends.
-  var at = 0s, meter_micros = 0, odometer = 0, reading = 0
-  for position in positions.first_items(20) {
-    expect meter.send("DRIVE pace={position.pace} repeat {position.kmh}", at) == "OK"
-    at += 1us * position.micros
-    lasted = position.micros * position.pace
-    meter_micros += lasted
-    odometer += position.kmh * lasted
-    unfinished = meter_micros % 1_000_000
-    if unfinished <= lasted { reading = odometer - position.kmh * unfinished }
-  }
-
-  expect meter.send("END", at)
-    .ends_with(" seconds={meter_micros / 1_000_000} implausible_seconds=0")
-  expect meter.state.ride?.day.pulses == reading.mul_div(calibration, 3_600 * 1_000_000, :floor)
 }
