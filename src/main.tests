@@ -17,12 +17,7 @@ fn send(connection: Str, request: Str) -> Text {
   write_bytes(connection, "{request}\n", 1s).bytes().utf8_lossy().trim_end()
 }
 
-test "connections share one meter, and a refusal leaves a connection open" {
-  with_server(() => {
-    expect send("a", "CALIBRATION 1\r\nCALIBRATION 4000") == "ERR bad_argument\nOK"
-    expect send("b", "CALIBRATION") == "OK 4000"
-  })
-}
+// ## Lines
 
 test "a replayed ride goes on past its blank lines" {
   with_server(() => {
@@ -68,18 +63,7 @@ test "a line may have 4,096 bytes, and no more" {
   })
 }
 
-test "a shutdown doesn't wait for an idle client" {
-  with_server(() => {
-    expect send("app", "CALIBRATION") == "OK 3600"
-    since = checkpoint()
-    send_sigterm()
-    expect since.exit_codes() == [0]
-    elapsed_ms = checkpoint().at - since.at
-    expect elapsed_ms < 1000
-  })
-}
-
-// ## Slow clients
+// ## Slow and idle clients
 
 // Listens for a moment, and returns whether the server has closed the connection. If so, it has to
 // have said why, and otherwise it may not have sent anything.
@@ -166,6 +150,17 @@ test "a source of pulses that stalls is told why it's cut off, and its ride stay
   })
 }
 
+test "a shutdown doesn't wait for an idle client" {
+  with_server(() => {
+    expect send("app", "CALIBRATION") == "OK 3600"
+    since = checkpoint()
+    send_sigterm()
+    expect since.exit_codes() == [0]
+    elapsed_ms = checkpoint().at - since.at
+    expect elapsed_ms < 1000
+  })
+}
+
 // ## Refusals
 
 // Sends a request that has to be refused, and has to leave all that a client can see as it was.
@@ -224,7 +219,9 @@ test "pulses that would take a ride past 30 days change nothing, and those that 
   })
 }
 
-// commands.tests has a stand-in for talk.stet, so only this runs the model against the real thing.
+// ## Generated streams
+
+// helpers.tests has a stand-in for talk.stet, so only this runs the model against the real thing.
 test "the server agrees with a plain model, in what it accepts and what it refuses" (
   script: Script,
 ) {
@@ -292,6 +289,13 @@ test "wherever a stream stalls, its whole lines are run, and it's told why it's 
 }
 
 // ## Several clients
+
+test "connections share one meter, and a refusal leaves a connection open" {
+  with_server(() => {
+    expect send("a", "CALIBRATION 1\r\nCALIBRATION 4000") == "ERR bad_argument\nOK"
+    expect send("b", "CALIBRATION") == "OK 4000"
+  })
+}
 
 test "a ride outlives the app's connection, and half a line isn't run" {
   with_server(() => {
@@ -485,7 +489,7 @@ test "an hour at or just below 200 km/h is paid for in full" {
   })
 }
 
-test "a speed slider loses no time or distance" {
+test "sending the same route ten times a second loses no time or distance" {
   with_server(() => {
     start = start_drive(["CALIBRATION 637", "HIRE"], "25x60")
 
