@@ -36,11 +36,17 @@ class Client:
         assert reply == expected, f"{line[:60]}: got {reply!r}, expected {expected!r}"
 
 
+def start_ride():
+    """Loads a tariff with no night and hires the taxi. Returns the client that did so."""
+    client = Client()
+    client.expect("TARIFF flag_fall=100 slow_kmh=10 per_km=40 per_minute=6")
+    client.expect("HIRE", "OK ride=1")
+    return client
+
+
 def many_clients(_server):
     """A hundred clients each stream a minute at 60 km/h, and poll after every second."""
-    app = Client()
-    app.expect("TARIFF flag_fall=100 slow_kmh=10 per_km=40 per_minute=6")
-    app.expect("HIRE", "OK ride=1")
+    app = start_ride()
     clients = [Client() for _ in range(100)]
     for _ in range(60):
         for client in clients:
@@ -104,9 +110,7 @@ def longest_receipt(_server):
 
 def replayed_ride(_server):
     """An hour's lines all count if they're sent at once, and the client then reads to the end."""
-    app = Client()
-    app.expect("TARIFF flag_fall=100 slow_kmh=10 per_km=40 per_minute=6")
-    app.expect("HIRE", "OK ride=1")
+    app = start_ride()
     wheel = Client()
     wheel.send("\n".join(["PULSES 40"] * 3600))
     assert wheel.hang_up() == "OK implausible_seconds=0\n" * 3600
@@ -123,9 +127,7 @@ def blank_lines(_server):
 
 def real_time_drive(server):
     """A drive keeps pace with real time, even with nobody connected and the server held up."""
-    wheel = Client()
-    wheel.expect("TARIFF flag_fall=100 slow_kmh=10 per_km=40 per_minute=6")
-    wheel.expect("HIRE", "OK ride=1")
+    wheel = start_ride()
     sent = time.monotonic()
     wheel.expect("DRIVE pace=3600 repeat 90")
     accepted = time.monotonic()
@@ -160,9 +162,7 @@ def largest_routes(_server):
 
 def full_server(_server):
     """A client that there's no room for is told so. Its line isn't run, and the ride goes on."""
-    app = Client()
-    app.expect("TARIFF flag_fall=100 slow_kmh=10 per_km=40 per_minute=6")
-    app.expect("HIRE", "OK ride=1")
+    app = start_ride()
     admitted = []
     for _ in range(FEW_FILES):
         client = Client()
