@@ -58,6 +58,18 @@ test "PULSES and the wheel's settings wait for a drive, and other reasons come f
   expect meter.send("PARK", at: 3s) == "OK status=finished seconds=3"
 }
 
+test "two rides share a drive, and each pays for its own seconds on its own tariff" {
+  var meter = meter_after([night_tariff, "HIRE", "DRIVE 90x6"])
+  expect meter.send("END ride=2", at: 2500ms) == "ERR wrong_ride"
+  first = "OK status=ended ride=1 fare=102 seconds=2 implausible_seconds=0"
+  expect meter.send("END ride=1", at: 2500ms) == first
+  expect meter.send(night_tariff.replace("per_km=40", "per_km=80"), at: 2500ms) == "OK"
+  expect meter.send("FARE", at: 2500ms) == first
+  expect meter.send("HIRE", at: 2500ms) == "OK ride=2"
+  expect meter.send("END ride=2", at: 7s)
+    == "OK status=ended ride=2 fare=108 seconds=4 implausible_seconds=0"
+}
+
 // ## Changing speed
 
 test "a new route takes over the unfinished second, whose rest passes at the new pace" {
@@ -115,6 +127,19 @@ test "a microsecond's distance carries to a later second, even through the laps 
   expect meter.state.ride?.day.pulses == 91
 }
 
+test "the laps before a ride may begin with a second that two routes shared" {
+  var meter = meter_after([night_tariff, "CALIBRATION 637", "DRIVE repeat 100"])
+  expect meter.send("DRIVE repeat 25 25 35", at: 500ms) == "OK"
+  expect meter.send("HIRE", at: 12_500ms) == "OK ride=1"
+  meter.expect_ok(["END"], at: 15_500ms)
+  expect meter.send("RECEIPT", at: 15_500ms) == """
+    OK items=2 status=ended ride=1 fare=100 seconds=3 implausible_seconds=0 paused_seconds=0 started=2027-01-01T12:00:12
+    item=flag_fall rupees=100
+    item=day_distance meters=23 per_km=40.00 rupees=0
+    """
+  expect meter.send("DRIVE", at: 15_500ms) == "OK status=driving kmh=25 pace=1 seconds=15"
+}
+
 // ## Stopping
 
 test "PARK stops a drive, and then time passes only with PULSES" {
@@ -137,6 +162,17 @@ test "a drive stops at a limit only when the second that would pass it falls due
 
   meter = meter_after(["CLOCK 9999-12-31T23:59:50", "DRIVE 0x9"])
   expect meter.send("DRIVE", at: 1h) == "OK status=finished seconds=9"
+}
+
+test "the clock's last second is charged for both of the routes that shared it" {
+  var meter = meter_after([night_tariff, "CLOCK 9999-12-31T23:59:58", "HIRE", "DRIVE repeat 90"])
+  expect meter.send("DRIVE repeat 0", at: 500ms) == "OK"
+  expect meter.send("DRIVE", at: 3s) == "OK status=clock_at_end seconds=1"
+  expect meter.send("PULSES 0", at: 3s) == "ERR clock_at_end"
+  expect meter.send("END ride=1", at: 3s)
+    == "OK status=ended ride=1 fare=100 seconds=1 implausible_seconds=0"
+  expect meter.send("RECEIPT", at: 3s)
+    .ends_with("\nitem=night_distance meters=12 per_km=52.50 rupees=0")
 }
 
 test "a drive that reaches both limits gives the first, or the clock's end if they tie" {

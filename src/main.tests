@@ -179,6 +179,22 @@ test "pulses that are refused partway change nothing" {
   })
 }
 
+test "an extra may be named like ride=N or like an item, and a bad one leaves the connection open" {
+  with_server(() => {
+    expect send("app", "{minimum_tariff}\nHIRE") == "OK\nOK ride=1"
+    expect send("app", "EXTRA ride 5 ride=1\nEXTRA minimum_top_up 60") == "OK\nOK"
+    expect send("app", "EXTRA ride=1 5\nEXTRA\nRECEIPT") == """
+      ERR bad_argument
+      ERR bad_argument
+      OK items=4 status=hired ride=1 fare=215 seconds=0 implausible_seconds=0 paused_seconds=0 started=2027-01-01T12:00:00
+      item=flag_fall rupees=100
+      item=minimum_top_up rupees=50
+      item=extra name=ride rupees=5
+      item=extra name=minimum_top_up rupees=60
+      """
+  })
+}
+
 test "no refusal changes an open ride, even partway through its line" {
   status_change = each("RESUME", "PAUSE")
   with_server(() => {

@@ -82,6 +82,16 @@ test "a pause is free, whether the taxi stands or moves" {
     == 100 + 6 + 40
 }
 
+test "1,001 pulses in a pause count as implausible, though a route can't have that speed" {
+  var meter = meter_after([night_tariff, "HIRE", "PAUSE ride=1"])
+  expect meter.send("PULSES 0x5 1001 90x4") == "OK implausible_seconds=1"
+  expect meter.send("DRIVE 1001") == "ERR bad_argument"
+  expect meter.send("RECEIPT") == """
+    OK items=1 status=paused ride=1 fare=100 seconds=10 implausible_seconds=1 paused_seconds=9 started=2027-01-01T12:00:00
+    item=flag_fall rupees=100
+    """
+}
+
 test "PAUSE and RESUME can be repeated, but need an open ride" {
   expect fare_after(["RESUME", "PAUSE", "PAUSE", "PULSES 0x60", "RESUME", "PULSES 0x60"]) == 106
 
@@ -112,6 +122,19 @@ test "a night may cross midnight, begin or end at it, or be left out" {
     meter = meter_after([tariff, "HIRE", "PULSES 0x86400"])
     expect meter.fare() == 100 + 60 * (night_hours * 9 + (24 - night_hours) * 6)
   }
+}
+
+test "one line of pulses may cross both ends of a night" {
+  short_night = night_tariff.replace("22:00-06:00", "12:01-12:02")
+  var meter = meter_after([short_night, "HIRE", "PULSES 90x90 0x60 90x30"])
+  expect meter.send("RECEIPT") == """
+    OK items=5 status=hired ride=1 fare=236 seconds=180 implausible_seconds=0 paused_seconds=0 started=2027-01-01T12:00:00
+    item=flag_fall rupees=100
+    item=day_distance meters=2250 per_km=40.00 rupees=90
+    item=day_time seconds=30 per_minute=6.00 rupees=3
+    item=night_distance meters=750 per_km=52.50 rupees=39
+    item=night_time seconds=30 per_minute=9.00 rupees=4
+    """
 }
 
 // ## Minimum fares
