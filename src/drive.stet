@@ -24,31 +24,43 @@ pub type Stop = parked | finished | ride_too_long | clock_at_end
 
 const micros_per_second = 1_000_000
 
-// A distance here is in km/h times the meter's microseconds. Multiplying it by the calibration
-// gives these parts of a pulse.
-const parts_per_pulse = 3_600 * micros_per_second
+type Micros = Int where 0 <= it < micros_per_second
+
+// Every distance here is a speed in km/h times the meter's microseconds at that speed.
+const kilometer = 3_600 * micros_per_second
+
+// So a distance times the calibration is in these parts of a pulse.
+const parts_per_pulse = kilometer
+
+// A route began at this real time, and this far into one of the meter's seconds.
+pub data Start { at: MonotonicTime, micros: Micros = 0 }
+
+// The first microseconds of a second, and the distance that was driven in them.
+pub data PartSecond { micros: Micros = 0, distance: Int = 0 }
+  where 0 <= distance <= max_kmh * micros
 
 pub type Drive {
   pub readonly route: Route,
-  pub readonly started: MonotonicTime,
-  // Earlier routes drove this many microseconds of the first second, and this far.
-  pub readonly head_start: Int where 0 <= it < micros_per_second = 0,
-  pub readonly head_distance: Int = 0,
+  pub readonly start: Start,
   pub readonly seconds: Size = 0,  // Those that have been counted.
+  // The second under way, up to where its speed last changed. The route drives the rest of it.
+  pub readonly under_way: PartSecond = PartSecond {},
   pub readonly pulse_parts: Int where 0 <= it < parts_per_pulse = 0,  // The unfinished pulse.
-} where 0 <= head_distance <= max_kmh * head_start
+}
 
-pub fn Drive.new(route: Route, started: MonotonicTime) -> Drive { Drive { route, started } }
+pub fn Drive.new(route: Route, at: MonotonicTime) -> Drive { Drive { route, start: Start { at } } }
 
 // Returns the drive that replaces this one, and takes over its unfinished second and pulse.
 pub fn Drive.rerouted(self, route: Route, at: MonotonicTime) -> Drive {
   Progress { seconds, micros } = @progress(at)
-  if at < @started or seconds != @seconds { panic("a drive has caught up before it's replaced") }
+  if seconds != @seconds or micros < @under_way.micros {
+    panic("a drive has caught up before it's replaced")
+  }
+
   Drive {
     route,
-    started: at,
-    head_start: micros,
-    head_distance: @distance_after(micros),
+    start: Start { at, micros },
+    under_way: PartSecond { micros, distance: @distance_into_second(micros) },
     pulse_parts: @pulse_parts,
   }
 }
@@ -56,13 +68,13 @@ pub fn Drive.rerouted(self, route: Route, at: MonotonicTime) -> Drive {
 // ## Time
 
 // A length of the meter's time, which may be too long to count in microseconds alone.
-data Progress { seconds: Int, micros: Int where 0 <= it < micros_per_second }
+data Progress { seconds: Int, micros: Micros }
 
 fn Drive.progress(self, at: MonotonicTime) -> Progress {
   claim result.seconds * 1_000_000 + result.micros == logbook.micros_driven(self, at)
 
-  elapsed = (at - @started).micros()
-  micros = @head_start + elapsed.floor_mod(micros_per_second) * @route.pace
+  elapsed = (at - @start.at).micros()
+  micros = @start.micros + elapsed.floor_mod(micros_per_second) * @route.pace
   Progress {
     seconds: elapsed.floor_div(micros_per_second) * @route.pace + micros / micros_per_second,
     micros: micros % micros_per_second,
@@ -91,17 +103,17 @@ pub fn Drive.kmh(self) -> Int {
 }
 
 // The distance once this much of the second has passed. Each speed counts for as long as it lasted.
-fn Drive.distance_after(self, micros: Int) -> Int {
-  require (@seconds > 0 or @head_start <= micros) and 0 <= micros <= micros_per_second
+fn Drive.distance_into_second(self, micros: Int) -> Int {
+  require @under_way.micros <= micros <= micros_per_second
   claim 0 <= result <= max_kmh * micros
-  claim result == logbook.distance_within(self, @seconds, micros)
+  claim result == logbook.distance_into_second(@route, logbook.entry(self), micros)
 
-  if @seconds == 0 { @head_distance + @kmh() * (micros - @head_start) } else { @kmh() * micros }
+  @under_way.distance + @kmh() * (micros - @under_way.micros)
 }
 
 // The parts of a pulse that there will be when the second falls due.
 fn Drive.parts_due(self, calibration: Calibration) -> Int {
-  @pulse_parts + @distance_after(micros_per_second) * calibration
+  @pulse_parts + @distance_into_second(micros_per_second) * calibration
 }
 
 pub fn Drive.pulses(self, calibration: Calibration) -> Size {
@@ -112,6 +124,7 @@ pub fn Drive.pass_second(edit self, calibration: Calibration) {
   require Size.of(@seconds + 1) is not none
 
   @pulse_parts = @parts_due(calibration) % parts_per_pulse
+  @under_way = PartSecond {}
   @seconds += 1
 }
 
@@ -129,12 +142,15 @@ pub fn Drive.skip_laps(edit self, within_seconds: Int, calibration: Calibration)
   laps = within_seconds / @lap_seconds()
   if laps <= 0 { return 0 }
 
-  // The second under way may have begun at other speeds, so it's taken apart from the rest.
-  later_kmh = laps % 3_600 * @route.speeds.value.sum(kmh => Int(kmh)) - @kmh()
+  // Only the unfinished pulse is needed, and a whole kilometer gives whole pulses. So whole
+  // kilometers are dropped before multiplying, which could overflow. Any 3,600 laps are whole ones.
+  lap_distance = @route.speeds.value.sum(kmh => Int(kmh)) * micros_per_second
+  laps_distance = laps % 3_600 * lap_distance
 
-  // Each 3,600 km/h gives whole pulses. They're dropped before multiplying, so nothing overflows.
-  later_parts = later_kmh.floor_mod(3_600) * micros_per_second * calibration
-  @pulse_parts = (@parts_due(calibration) + later_parts) % parts_per_pulse
+  // `parts_due` has the second under way, which other routes may have shared.
+  later_distance = (laps_distance - @kmh() * micros_per_second).floor_mod(kilometer)
+  @pulse_parts = (@parts_due(calibration) + later_distance * calibration) % parts_per_pulse
+  @under_way = PartSecond {}
   skipped = laps * @lap_seconds()
   @seconds += skipped
   proof logbook.laps_are_alike(@route, old @seconds, laps)

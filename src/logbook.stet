@@ -9,7 +9,7 @@ import ./tally
 
 // How far into its route a drive is by then, in millionths of the meter's seconds.
 pub spec fn micros_driven(current: Drive, at: MonotonicTime) -> Int {
-  current.head_start + (at - current.started).micros() * current.route.pace
+  current.start.micros + (at - current.start.at).micros() * current.route.pace
 }
 
 // How many seconds have fallen due by then. A route that doesn't repeat has no more after its last.
@@ -18,7 +18,23 @@ pub spec fn seconds_due(current: Drive, at: MonotonicTime) -> Int {
   if current.route.repeats { due } else { min(due, current.route.speeds.value.size) }
 }
 
-// ## Pulses
+// ## Distance
+
+// The unit of every distance here: a speed in km/h, times the meter's microseconds at that speed.
+pub type KmhMicros = Int
+
+// Where a drive has got to. It has counted whole seconds, has driven the first microseconds of the
+// next, and has some parts of a pulse left over from the whole ones.
+pub spec data Entry { seconds: Int, micros: Int, distance: KmhMicros, pulse_parts: Int }
+
+pub spec fn entry(current: Drive) -> Entry {
+  Entry {
+    seconds: current.seconds,
+    micros: current.under_way.micros,
+    distance: current.under_way.distance,
+    pulse_parts: current.pulse_parts,
+  }
+}
 
 // The speed of the second that begins after this many.
 pub spec fn kmh_after(route: Route, seconds: Int) -> Int {
@@ -27,32 +43,35 @@ pub spec fn kmh_after(route: Route, seconds: Int) -> Int {
   route.speeds.value[seconds.floor_mod(route.speeds.value.size)]
 }
 
-// The distance of a route's first seconds, in 3,600ths of a kilometer.
-pub spec fn distance(route: Route, seconds: Int) -> Int {
-  if seconds <= 0 { 0 } else { distance(route, seconds - 1) + kmh_after(route, seconds - 1) }
+// From the start of an entry's unfinished second, until this much of it has passed.
+pub spec fn distance_into_second(route: Route, from: Entry, micros: Int) -> KmhMicros {
+  from.distance + kmh_after(route, from.seconds) * (micros - from.micros)
 }
 
-// The distance of the second that begins after this many, once that much of it has passed. It's in
-// km/h times microseconds. Earlier routes drove the start of the first second.
-pub spec fn distance_within(current: Drive, seconds: Int, micros: Int) -> Int {
-  kmh = kmh_after(current.route, seconds)
-  if seconds == 0 {
-    current.head_distance + kmh * (micros - current.head_start)
-  } else {
-    kmh * micros
-  }
+// From the start of a route, at its own speeds, until these seconds and microseconds have passed.
+spec fn distance_into_route(route: Route, seconds: Int, micros: Int) -> KmhMicros {
+  earlier = if seconds <= 0 { 0 } else { distance_into_route(route, seconds - 1, 1_000_000) }
+  earlier + kmh_after(route, seconds) * micros
 }
 
-// A pulse has this many parts, so that a microsecond at any speed gives a whole number of them.
+// ## Pulses
+
+// A pulse has this many parts, so that a distance times the calibration is a number of them.
 const parts = 3_600_000_000
 
-// The parts of a pulse that are left over after this many more seconds.
-pub spec fn carry(current: Drive, calibration: Int, seconds: Int) -> Int {
-  claim 0 <= result < parts
+// The parts of a pulse that there are when an entry's unfinished second falls due.
+spec fn parts_due(route: Route, calibration: Int, from: Entry) -> Int {
+  from.pulse_parts + distance_into_second(route, from, 1_000_000) * calibration
+}
 
-  if seconds <= 0 { return current.pulse_parts }
-  last = distance_within(current, current.seconds + seconds - 1, 1_000_000)
-  (carry(current, calibration, seconds - 1) + last * calibration).floor_mod(parts)
+// Where a drive has got to after this many more seconds. The fraction of a pulse carries.
+pub spec fn after_seconds(current: Drive, calibration: Int, seconds: Int) -> Entry {
+  claim result.seconds == current.seconds + max(seconds, 0) and 0 <= result.pulse_parts < parts
+
+  if seconds <= 0 { return entry(current) }
+  last = after_seconds(current, calibration, seconds - 1)
+  pulse_parts = parts_due(current.route, calibration, last).floor_mod(parts)
+  Entry { seconds: last.seconds + 1, micros: 0, distance: 0, pulse_parts }
 }
 
 // The whole pulses in each of a drive's next seconds.
@@ -60,48 +79,35 @@ pub spec fn stream(current: Drive, calibration: Int, seconds: Int) -> [Int] {
   claim result.size == max(seconds, 0)
 
   if seconds <= 0 { return [] }
-  last = distance_within(current, current.seconds + seconds - 1, 1_000_000)
-  pulses = (carry(current, calibration, seconds - 1) + last * calibration).floor_div(parts)
+  last = after_seconds(current, calibration, seconds - 1)
+  pulses = parts_due(current.route, calibration, last).floor_div(parts)
   stream(current, calibration, seconds - 1) + [pulses]
 }
 
 // Returns whether `after` is `before` with this many more seconds counted.
 pub spec fn has_moved_on(before: Drive, calibration: Int, seconds: Int, after: Drive) -> Bool {
   after.route == before.route
-    and after.started == before.started
-    and after.head_start == before.head_start
-    and after.head_distance == before.head_distance
+    and after.start == before.start
     and after.seconds == before.seconds + seconds
-    and after.pulse_parts == carry(before, calibration, seconds)
+    and entry(after) == after_seconds(before, calibration, seconds)
 }
 
-// What an odometer shows after this many of a route's microseconds, in km/h times microseconds.
-spec fn odometer(route: Route, micros: Int) -> Int {
-  seconds = micros.floor_div(1_000_000)
-  distance(route, seconds) * 1_000_000 + kmh_after(route, seconds) * micros.floor_mod(1_000_000)
+// The parts of a pulse that have been driven, and haven't been given as pulses yet.
+spec fn parts_in_hand(at: Entry, calibration: Int) -> Int {
+  at.pulse_parts + at.distance * calibration
 }
 
-// The distance from the start of a drive's first second: what it took over, and what its own route
-// has added. `micros` is either 0 or at least the head start.
-spec fn driven(current: Drive, micros: Int) -> Int {
-  if micros <= 0 { return 0 }
-  current.head_distance
-    + odometer(current.route, micros)
-    - odometer(current.route, current.head_start)
-}
-
-// The distance of this many more seconds.
-spec fn driven_in(current: Drive, seconds: Int) -> Int {
-  driven(current, (current.seconds + seconds) * 1_000_000)
-    - driven(current, current.seconds * 1_000_000)
-}
-
-// No distance is lost or made up: the pulses and the carry come to just what the speeds say.
+// No distance is lost or made up: the pulses and what's then in hand come to what was in hand
+// before, and just what the route's speeds have added.
 pub proof fn distance_is_kept(current: Drive, calibration: Int, seconds: Int) {
   require seconds >= 0
 
-  claim stream(current, calibration, seconds).sum() * parts + carry(current, calibration, seconds)
-    == current.pulse_parts + driven_in(current, seconds) * calibration
+  spec from = entry(current)
+  spec to = after_seconds(current, calibration, seconds)
+  spec added = distance_into_route(current.route, to.seconds, to.micros)
+    - distance_into_route(current.route, from.seconds, from.micros)
+  claim stream(current, calibration, seconds).sum() * parts + parts_in_hand(to, calibration)
+    == parts_in_hand(from, calibration) + added * calibration
 
   if seconds > 0 { distance_is_kept(current, calibration, seconds - 1) }
 }
@@ -112,16 +118,23 @@ pub proof fn distance_is_kept(current: Drive, calibration: Int, seconds: Int) {
 // over the unfinished second and pulse, and otherwise it has neither.
 pub spec fn has_started(before: Motion, route: Route, at: MonotonicTime, after: Motion) -> Bool {
   :driving(begun) = after else return false
-  begun.route == route and begun.started == at and begun.seconds == 0 and match before {
-    :driving(replaced) => begun.head_start == micros_driven(replaced, at).floor_mod(1_000_000)
-      and begun.head_distance == distance_within(replaced, replaced.seconds, begun.head_start)
-      and begun.pulse_parts == replaced.pulse_parts
-    :stopped(_, _) => begun.head_start == 0 and begun.head_distance == 0 and begun.pulse_parts == 0
+  micros = begun.start.micros
+  begun.route == route and begun.start.at == at and match before {
+    :driving(replaced) => micros == micros_driven(replaced, at).floor_mod(1_000_000)
+      and micros >= replaced.under_way.micros
+      and entry(begun) == Entry {
+        seconds: 0,
+        micros,
+        distance: distance_into_second(replaced.route, entry(replaced), micros),
+        pulse_parts: replaced.pulse_parts,
+      }
+    :stopped(_, _) => micros == 0
+      and entry(begun) == Entry { seconds: 0, micros: 0, distance: 0, pulse_parts: 0 }
   }
 }
 
 // A new route loses no time. Once the meter has caught up, the seconds that the old route counted
-// and the new one's head start come to all the time that was driven.
+// and what the new one takes over come to all the time that was driven.
 pub proof fn rerouting_keeps_time(
   start: Meter,
   at: MonotonicTime,
@@ -151,12 +164,14 @@ pub proof fn rerouting_keeps_distance(
   require has_caught_up(start, at, caught_up), has_started(caught_up.motion, route, at, after)
 
   spec calibration = start.calibration
-  claim if start.motion is :driving(first) and first.seconds == 0 and first.started <= at {
+  claim if start.motion is :driving(first) and first.seconds == 0 and first.start.at <= at {
     if caught_up.motion is :driving(replaced) and after is :driving(begun) {
+      now = micros_driven(first, at)
+      added = distance_into_route(first.route, now.floor_div(1_000_000), now.floor_mod(1_000_000))
+        - distance_into_route(first.route, 0, first.under_way.micros)
       stream(first, calibration, replaced.seconds).sum() * parts
-          + begun.pulse_parts
-          + begun.head_distance * calibration
-        == first.pulse_parts + driven(first, micros_driven(first, at)) * calibration
+          + parts_in_hand(entry(begun), calibration)
+        == parts_in_hand(entry(first), calibration) + added * calibration
     }
   }
 
@@ -235,7 +250,7 @@ pub proof fn time_decides_the_meter(start: Meter, at: MonotonicTime, one: Meter,
 proof fn streams_join(start: Drive, calibration: Int, done: Int, middle: Drive, more: Int) {
   require done >= 0, more >= 0, has_moved_on(start, calibration, done, middle)
 
-  claim carry(middle, calibration, more) == carry(start, calibration, done + more)
+  claim after_seconds(middle, calibration, more) == after_seconds(start, calibration, done + more)
   claim stream(start, calibration, done) + stream(middle, calibration, more)
     == stream(start, calibration, done + more)
 
@@ -246,7 +261,7 @@ proof fn streams_join(start: Drive, calibration: Int, done: Int, middle: Drive, 
 
 pub spec fn keeps_to_200(current: Drive) -> Bool {
   every kmh in current.route.speeds.value { kmh <= 200 }
-    and current.head_distance <= 200 * current.head_start
+    and current.under_way.distance <= 200 * current.under_way.micros
 }
 
 // A drive that never goes over 200 km/h has no implausible second, at any calibration.
@@ -270,7 +285,7 @@ pub proof fn rerouting_keeps_to_200(
 ) {
   require has_caught_up(start, at, caught_up), has_started(caught_up.motion, route, at, after)
   require every kmh in route.speeds.value { kmh <= 200 }
-  require if start.motion is :driving(first) { keeps_to_200(first) and first.started <= at }
+  require if start.motion is :driving(first) { keeps_to_200(first) }
 
   claim after is :driving(begun) and keeps_to_200(begun)
 }
@@ -286,20 +301,24 @@ proof fn seconds_are_plausible(open: Ride, current: Drive, seconds: Int) {
 
 // ## Skipping
 
+// The unfinished pulse follows from the distance alone, so a drive needn't count up to it.
 pub proof fn carry_follows_distance(current: Drive, calibration: Int, seconds: Int) {
-  require seconds >= 0
+  require seconds >= 1
 
-  claim carry(current, calibration, seconds)
-    == (current.pulse_parts + driven_in(current, seconds) * calibration).floor_mod(parts)
+  spec later = distance_into_route(current.route, current.seconds + seconds, 0)
+    - distance_into_route(current.route, current.seconds + 1, 0)
+  spec total = parts_due(current.route, calibration, entry(current)) + later * calibration
+  claim after_seconds(current, calibration, seconds).pulse_parts == total.floor_mod(parts)
 
-  if seconds > 0 { carry_follows_distance(current, calibration, seconds - 1) }
+  if seconds > 1 { carry_follows_distance(current, calibration, seconds - 1) }
 }
 
 pub proof fn laps_are_alike(route: Route, from: Int, laps: Int) {
   require from >= 0, laps >= 0
 
-  claim distance(route, from + laps * route.speeds.value.size)
-    == distance(route, from) + laps * route.speeds.value.sum(kmh => Int(kmh))
+  claim distance_into_route(route, from + laps * route.speeds.value.size, 0)
+    == distance_into_route(route, from, 0)
+      + laps * route.speeds.value.sum(kmh => Int(kmh)) * 1_000_000
 
   if laps > 0 {
     laps_are_alike(route, from, laps - 1)
@@ -310,8 +329,21 @@ pub proof fn laps_are_alike(route: Route, from: Int, laps: Int) {
 proof fn lap_is_whole_route(route: Route, from: Int) {
   require from >= 0
 
-  claim distance(route, from + route.speeds.value.size)
-    == distance(route, from) + route.speeds.value.sum(kmh => Int(kmh))
+  claim distance_into_route(route, from + route.speeds.value.size, 0)
+    == distance_into_route(route, from, 0) + route.speeds.value.sum(kmh => Int(kmh)) * 1_000_000
 
-  if from > 0 { lap_is_whole_route(route, from - 1) }
+  if from > 0 {
+    lap_is_whole_route(route, from - 1)
+  } else {
+    first_lap_adds_up(route, route.speeds.value.size)
+  }
+}
+
+proof fn first_lap_adds_up(route: Route, seconds: Int) {
+  require 0 <= seconds <= route.speeds.value.size
+
+  claim distance_into_route(route, seconds, 0)
+    == route.speeds.value[..seconds].sum(kmh => Int(kmh)) * 1_000_000
+
+  if seconds > 0 { first_lap_adds_up(route, seconds - 1) }
 }

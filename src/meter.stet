@@ -196,6 +196,7 @@ pub fn Meter.count_pulses(edit self, run: Run) {
 // Lets a run's seconds pass. Nothing else makes time pass for a ride.
 fn Meter.pass_time(edit self, run: Run) {
   claim succeeds == old @has_time_for(run.seconds)
+  claim (fails :clock_at_end) == (old @now + run.seconds > 253_402_300_799)
   claim if succeeds { @now == old @now + run.seconds }
   claim if succeeds {
     tally.has_passed(old self, tally.steady(run.pulses, run.seconds), self)
