@@ -185,7 +185,7 @@ spec fn named_ride(command: Command) -> Size? {
 // The parser never gives a line with no runs.
 spec fn is_time_allowed(meter: Meter, runs: [Run]) -> Bool {
   (meter.motion is not :driving(_) or runs.size == 0)
-    and meter.has_time_for(runs.sum(run => run.seconds))
+    and runs.sum(run => run.seconds) <= tally.seconds_left(meter)
 }
 
 spec fn is_carried_out(before: Meter, command: Command, at: MonotonicTime, after: Meter) -> Bool {

@@ -186,7 +186,7 @@ pub proof fn rerouting_keeps_distance(
 pub spec fn has_caught_up(before: Meter, at: MonotonicTime, after: Meter) -> Bool {
   :driving(current) = before.motion else return after == before
   owed = max(seconds_due(current, at) - current.seconds, 0)
-  counted = min(owed, seconds_left(before))
+  counted = min(owed, tally.seconds_left(before))
   total = current.seconds + counted
   tally.has_passed(before, stream(current, before.calibration, counted), after)
     and match after.motion {
@@ -196,20 +196,10 @@ pub spec fn has_caught_up(before: Meter, at: MonotonicTime, after: Meter) -> Boo
       :stopped(reason, seconds) => seconds == total and match reason {
         :parked => false
         :finished => not current.route.repeats and total == current.route.speeds.value.size
-        :clock_at_end => counted < owed and after.now == 253_402_300_799
-        :ride_too_long => counted < owed and after.now < 253_402_300_799
+        :clock_at_end => counted < owed and after.now == tally.clock_end
+        :ride_too_long => counted < owed and after.now < tally.clock_end
       }
     }
-}
-
-// The clock ends with the year 9999, and an open ride lasts for 30 days at most.
-pub spec fn seconds_left(meter: Meter) -> Int {
-  on_clock = 253_402_300_799 - meter.now
-  if meter.ride is some(open) and open.status is not :ended {
-    min(on_clock, 30 * 86_400 - open.seconds)
-  } else {
-    on_clock
-  }
 }
 
 // ## However often anyone asks

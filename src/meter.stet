@@ -184,7 +184,7 @@ spec fn Meter.has_ride_for(self, named_ride: Size?) -> Bool {
 
 // Counts pulses that come from a client.
 pub fn Meter.count_pulses(edit self, run: Run) {
-  claim succeeds == (not old @is_driving() and old @has_time_for(run.seconds))
+  claim succeeds == (not old @is_driving() and run.seconds <= tally.seconds_left(old self))
   claim if succeeds {
     tally.has_passed(old self, tally.steady(run.pulses, run.seconds), self)
   }
@@ -195,8 +195,8 @@ pub fn Meter.count_pulses(edit self, run: Run) {
 
 // Lets a run's seconds pass. Nothing else makes time pass for a ride.
 fn Meter.pass_time(edit self, run: Run) {
-  claim succeeds == old @has_time_for(run.seconds)
-  claim (fails :clock_at_end) == (old @now + run.seconds > 253_402_300_799)
+  claim succeeds == (run.seconds <= tally.seconds_left(old self))
+  claim (fails :clock_at_end) == (old @now + run.seconds > tally.clock_end)
   claim if succeeds { @now == old @now + run.seconds }
   claim if succeeds {
     tally.has_passed(old self, tally.steady(run.pulses, run.seconds), self)
@@ -216,12 +216,6 @@ fn Meter.pass_time(edit self, run: Run) {
   later = LocalTime.of(@now + run.seconds) else fail Refusal.clock_at_end
   if edit @ride is some(latest) and latest.is_open() { latest.count_pulses(run) }
   @now = later
-}
-
-// The clock ends with the year 9999, and an open ride lasts for 30 days at most.
-pub spec fn Meter.has_time_for(self, seconds: Int) -> Bool {
-  @now + seconds <= 253_402_300_799
-    and not (@ride is some(open) and open.is_open() and open.seconds + seconds > 30 * 86_400)
 }
 
 // ## Drives

@@ -109,7 +109,7 @@ pub fn Ride.add_extra(edit self, extra: Extra) {
 
 pub fn Ride.count_pulses(edit self, run: Run) {
   require LocalTime.of(@started + @seconds + run.seconds) is not none
-  claim succeeds == (old @seconds + run.seconds <= 30 * 86_400)
+  claim succeeds == (old @seconds + run.seconds <= tally.longest_ride_seconds)
   claim if succeeds { is_metered(old self, run, self) } else { self == old self }
   claim if succeeds {
     tally.has_counted(old self, tally.steady(run.pulses, run.seconds), self)

@@ -114,6 +114,23 @@ pub spec fn has_passed(before: Meter, stream: [Int], after: Meter) -> Bool {
     }
 }
 
+// ## The limits on time
+
+// The last second of the year 9999.
+pub const clock_end = 253_402_300_799
+
+pub const longest_ride_seconds = 30 * 86_400
+
+// How many more seconds may pass before the clock ends, or an open ride is as long as it can be.
+pub spec fn seconds_left(meter: Meter) -> Int {
+  on_clock = clock_end - meter.now
+  if meter.ride is some(open) and open.status is not :ended {
+    min(on_clock, longest_ride_seconds - open.seconds)
+  } else {
+    on_clock
+  }
+}
+
 // ## However the pulses are split
 // By the first lemma, any number of lines do what one line with all their seconds does. By the
 // second, those seconds decide the receipt, whether they came from PULSES or from a drive. They
