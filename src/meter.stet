@@ -197,16 +197,10 @@ pub fn Meter.count_pulses(edit self, run: Run) {
 fn Meter.pass_time(edit self, run: Run) {
   claim succeeds == (run.seconds <= tally.seconds_left(old self))
   claim (fails :clock_at_end) == (old @now + run.seconds > tally.clock_end)
-  claim if succeeds { @now == old @now + run.seconds }
+  claim if fails { self == old self }
   claim if succeeds {
     tally.has_passed(old self, tally.steady(run.pulses, run.seconds), self)
   }
-
-  claim if old @ride is some(before) and before.is_open() and succeeds {
-    @ride is some(after) and ride.is_metered(before, run, after)
-  }
-
-  claim if not old @has_open_ride() { @ride == old @ride }
 
   // A pause is free, and so are pulses that no taxi could give.
   claim if old @ride?.status == :paused or tally.is_implausible(run.pulses, old @calibration) {

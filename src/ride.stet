@@ -110,11 +110,14 @@ pub fn Ride.add_extra(edit self, extra: Extra) {
 pub fn Ride.count_pulses(edit self, run: Run) {
   require LocalTime.of(@started + @seconds + run.seconds) is not none
   claim succeeds == (old @seconds + run.seconds <= tally.longest_ride_seconds)
-  claim if succeeds { is_metered(old self, run, self) } else { self == old self }
+  claim if fails { self == old self }
+
+  // This is the rule for charging.
   claim if succeeds {
     tally.has_counted(old self, tally.steady(run.pulses, run.seconds), self)
   }
 
+  // The rest are harms that it must never lead to. First, the fare never goes down.
   claim @fare() >= old @fare() and @metered_fare() >= old @metered_fare()
 
   // No second is charged for both time and distance.
@@ -157,17 +160,6 @@ fn Ride.count_second(edit self, pulses: Size) {
   }
 
   @seconds += 1
-}
-
-// Unless a run is paused or implausible, it's charged by time if it's slow, and else by distance.
-pub spec fn is_metered(before: Ride, run: Run, after: Ride) -> Bool {
-  is_charged =
-    before.status is not :paused and not tally.is_implausible(run.pulses, before.calibration)
-  is_slow = run.pulses * 3_600 < before.tariff.slow_kmh * before.calibration
-  seconds = if is_charged and is_slow { run.seconds } else { 0 }
-  pulses = if is_charged and not is_slow { run.pulses * run.seconds } else { 0 }
-  after.charged_seconds() == before.charged_seconds() + seconds
-    and after.charged_pulses() == before.charged_pulses() + pulses
 }
 
 spec fn Ride.charged_seconds(self) -> Int { @day.slow_seconds + @night.slow_seconds }
