@@ -1,29 +1,16 @@
-// Carries out each request, and words its reply.
-import ./clock
+// Carries out each command.
 import ./meter { Meter }
-import ./protocol { Command, Query }
-import ./receipt { Service }
-import ./refusal { Refusal }
-import ./ride { Ride }
+import ./protocol { Command }
 import ./rulebook
 import ./tally
-import ./tariff { Rates, Tariff }
 import ./wheel { Run }
 
-pub fn answer(meter: Meter, query: Query) -> Text {
-  match query {
-    :tariff => "OK {tariff_fields(meter.tariff else fail Refusal.no_tariff)}"
-    :calibration => "OK {meter.calibration}"
-    :clock => "OK {clock.format(meter.now)}"
-    :fare => fare_reply(meter)
-    :receipt => receipt_reply(meter.ride else fail Refusal.no_ride)
-    :drive => drive_reply(meter)
-  }
-}
+// What there is to report about a command that was accepted.
+pub type Outcome = done | counted(implausible_seconds: Int) | hired(ride: Int) | ended | parked
 
 // `at` is the real time, which the meter should have caught up with. If this fails, discard the
 // meter, since the command may have been carried out in part.
-pub fn run(edit meter: Meter, command: Command, at: MonotonicTime) -> Text {
+pub fn run(edit meter: Meter, command: Command, at: MonotonicTime) -> Outcome {
   claim succeeds == rulebook.is_allowed(old meter, command)
   claim if succeeds { rulebook.is_carried_out(old meter, command, at, meter) }
   claim rulebook.leaves_the_rest(old meter, command, meter)
@@ -58,26 +45,27 @@ pub fn run(edit meter: Meter, command: Command, at: MonotonicTime) -> Text {
     :load_tariff(tariff) => meter.load_tariff(tariff)
     :calibrate(calibration) => meter.calibrate(calibration)
     :set_clock(now) => meter.set_clock(now)
-    :pulses(runs) => return count_pulses(edit meter, runs)
-    :hire => return "OK ride={meter.hire()}"
+    :pulses(runs) => return :counted(count_line(edit meter, runs))
+    :hire => return :hired(meter.hire())
     :pause(named) => meter.set_ride_status(:paused, named)
     :resume(named) => meter.set_ride_status(:hired, named)
     :add_extra(extra, named) => meter.add_extra(extra, named)
     :end(named) => {
       meter.set_ride_status(:ended, named)
-      return fare_reply(meter)
+      return :ended
     }
     :drive(route) => meter.start_drive(route, at)
     :park => {
       meter.park()
-      return drive_reply(meter)
+      return :parked
     }
   }
 
-  "OK"
+  :done
 }
 
-fn count_pulses(edit meter: Meter, runs: [Run]) -> Text {
+// Counts a line of pulses, and returns how many of its seconds were implausible.
+fn count_line(edit meter: Meter, runs: [Run]) -> Int {
   claim if succeeds { tally.has_passed(old meter, tally.stream_of(runs), meter) }
   claim succeeds == rulebook.is_time_allowed(old meter, runs)
 
@@ -87,7 +75,7 @@ fn count_pulses(edit meter: Meter, runs: [Run]) -> Text {
     invariant tally.has_passed(old meter, tally.stream_of(runs[..at]), meter)
 
     spec so_far = meter
-    meter.count_pulses(run)
+    meter.receive_run(run)
     proof tally.lines_join(
       old meter,
       tally.stream_of(runs[..at]),
@@ -98,63 +86,5 @@ fn count_pulses(edit meter: Meter, runs: [Run]) -> Text {
     if not wheel.is_plausible(run.pulses, meter.calibration) { implausible_seconds += run.seconds }
   }
 
-  "OK implausible_seconds={implausible_seconds}"
-}
-
-fn drive_reply(meter: Meter) -> Text {
-  match meter.motion {
-    :driving(current) =>
-      "OK status=driving kmh={current.kmh()} pace={current.route.pace} seconds={current.seconds}"
-    :stopped(reason, seconds) => "OK status={reason.name} seconds={seconds}"
-  }
-}
-
-fn fare_reply(meter: Meter) -> Text {
-  if meter.ride is some(latest) { "OK {ride_fields(latest)}" } else { "OK status=vacant" }
-}
-
-fn ride_fields(ride: Ride) -> Text {
-  "status={ride.status.name} ride={ride.number} fare={ride.fare()} seconds={ride.seconds}"
-    + " implausible_seconds={ride.implausible_seconds}"
-}
-
-// The first line says how many more there are.
-fn receipt_reply(ride: Ride) -> Text {
-  items = receipt.items(ride)
-  var reply = "OK items={items.size} {ride_fields(ride)} paused_seconds={ride.paused_seconds}"
-  reply.add(" started={clock.format(ride.started)}")
-  for item in items {
-    reply.add("\n{service_fields(item.service)} rupees={item.rupees}")
-  }
-
-  reply
-}
-
-fn service_fields(service: Service) -> Text {
-  match service {
-    :flag_fall => "item=flag_fall"
-    :distance(period, meters, per_km) =>
-      "item={period.name}_distance meters={meters} per_km={per_km}"
-    :time(period, seconds, per_minute) =>
-      "item={period.name}_time seconds={seconds} per_minute={per_minute}"
-    :minimum_top_up => "item=minimum_top_up"
-    :extra(name) => "item=extra name={name}"
-  }
-}
-
-// These can be sent back after TARIFF, to load the same tariff.
-fn tariff_fields(tariff: Tariff) -> Text {
-  var fields = "flag_fall={tariff.flag_fall} slow_kmh={tariff.slow_kmh}"
-  fields.add(" {rate_fields(tariff.day_rates, prefix: "")}")
-  if tariff.night is some(night) {
-    fields.add(" night={clock.format_minute(night.from)}-{clock.format_minute(night.until)}")
-    fields.add(" {rate_fields(night.rates, prefix: "night_")}")
-  }
-
-  if tariff.minimum > 0 { fields.add(" minimum={tariff.minimum}") }
-  fields
-}
-
-fn rate_fields(rates: Rates, prefix: Str) -> Text {
-  "{prefix}per_km={rates.per_km} {prefix}per_minute={rates.per_minute}"
+  implausible_seconds
 }

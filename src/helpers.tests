@@ -2,6 +2,7 @@
 import ./commands
 import ./meter { Meter }
 import ./protocol
+import ./replies
 
 pub const day_tariff: Str = "TARIFF flag_fall=100 slow_kmh=10 per_km=40 per_minute=6"
 
@@ -35,8 +36,11 @@ pub fn TestMeter.send(edit self, line: Str, at: Duration = 0s) -> Text {
 
 fn respond(edit meter: Meter, line: Str, at: MonotonicTime) -> Text {
   match protocol.parse(line) {
-    :query(query) => commands.answer(meter, query)
-    :command(command) => commands.run(edit meter, command, at)
+    :query(query) => replies.answer(meter, query)
+    :command(command) => {
+      outcome = commands.run(edit meter, command, at)
+      replies.confirm(meter, outcome)
+    }
   }
 }
 

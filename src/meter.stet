@@ -182,8 +182,8 @@ spec fn Meter.has_ride_for(self, named_ride: Size?) -> Bool {
 
 // ## Time
 
-// Counts pulses that come from a client.
-pub fn Meter.count_pulses(edit self, run: Run) {
+// Takes a run that a client has sent, which it can't do during a drive.
+pub fn Meter.receive_run(edit self, run: Run) {
   claim succeeds == (not old @is_driving() and run.seconds <= tally.seconds_left(old self))
   claim if succeeds {
     tally.has_passed(old self, tally.steady(run.pulses, run.seconds), self)
@@ -208,7 +208,7 @@ fn Meter.pass_time(edit self, run: Run) {
   }
 
   later = LocalTime.of(@now + run.seconds) else fail Refusal.clock_at_end
-  if edit @ride is some(latest) and latest.is_open() { latest.count_pulses(run) }
+  if edit @ride is some(latest) and latest.is_open() { latest.count_run(run) }
   @now = later
 }
 

@@ -107,7 +107,7 @@ pub fn Ride.add_extra(edit self, extra: Extra) {
   @extras.push(extra)
 }
 
-pub fn Ride.count_pulses(edit self, run: Run) {
+pub fn Ride.count_run(edit self, run: Run) {
   require LocalTime.of(@started + @seconds + run.seconds) is not none
   claim succeeds == (old @seconds + run.seconds <= tally.longest_ride_seconds)
   claim if fails { self == old self }

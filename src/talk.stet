@@ -6,6 +6,7 @@ import server/listener
 import ./commands
 import ./meter { Meter }
 import ./protocol
+import ./replies
 
 pub shared port SharedMeter = SharedState<Meter>
 
@@ -45,9 +46,11 @@ fn respond(line: [u8]) -> Text {
   }
 
   match request {
-    :query(query) => shared_state.read(SharedMeter, meter => commands.answer(meter, query))
-    :command(command) =>
-      shared_state.change(SharedMeter, (meter, _) => commands.run(edit meter, command, at))
+    :query(query) => shared_state.read(SharedMeter, meter => replies.answer(meter, query))
+    :command(command) => shared_state.change(SharedMeter, (meter, _) => {
+      outcome = commands.run(edit meter, command, at)
+      replies.confirm(meter, outcome)
+    })
   }
 }
 

@@ -1,4 +1,4 @@
-import ./helpers { TestMeter, day_tariff, meter_after, minimum_tariff, night_tariff }
+import ./helpers { TestMeter }
 
 test "any tariff that the meter shows can be loaded again" (tariff: Tariff) {
   var meter = TestMeter()
