@@ -4,18 +4,19 @@ import ./clock
 import ./logbook
 import ./wheel { Calibration }
 
-pub type Kmh = u16 where it <= max_kmh
+// In km/h. A route may go faster than any taxi, so that an app can be tried on implausible pulses.
+pub type RouteSpeed = u16 where it <= max_route_kmh
 
-const max_kmh = 1_000
+const max_route_kmh = 1_000
 
 // The speed in each of a route's seconds.
-pub type Speeds = List<Kmh> where 1 <= it.size <= clock.seconds_per_day
+pub type RouteSpeeds = List<RouteSpeed> where 1 <= it.size <= clock.seconds_per_day
 
 // How many of the meter's seconds pass in a real one.
 pub type Pace = Int where 1 <= it <= 3_600
 
 // The speeds are frozen because every change to the meter copies it.
-pub data Route { speeds: Frozen<Speeds>, pace: Pace, repeats: Bool }
+pub data Route { speeds: Frozen<RouteSpeeds>, pace: Pace, repeats: Bool }
 
 // The drive that's going on, or else how the last one stopped.
 pub type Motion = driving(Drive) | stopped(reason: Stop, seconds: Size)
@@ -37,7 +38,7 @@ pub data Start { at: MonotonicTime, micros: Micros = 0 }
 
 // The first microseconds of a second, and the distance that was driven in them.
 pub data PartSecond { micros: Micros = 0, distance: Int = 0 }
-  where 0 <= distance <= max_kmh * micros
+  where 0 <= distance <= max_route_kmh * micros
 
 pub type Drive {
   pub readonly route: Route,
@@ -105,7 +106,7 @@ pub fn Drive.kmh(self) -> Int {
 // The distance once this much of the second has passed. Each speed counts for as long as it lasted.
 fn Drive.distance_into_second(self, micros: Int) -> Int {
   require @under_way.micros <= micros <= micros_per_second
-  claim 0 <= result <= max_kmh * micros
+  claim 0 <= result <= max_route_kmh * micros
   claim result == logbook.distance_into_second(@route, logbook.entry(self), micros)
 
   @under_way.distance + @kmh() * (micros - @under_way.micros)

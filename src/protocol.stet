@@ -1,10 +1,10 @@
 // Parses a line into a request. README.md lists the commands.
 import ./clock { LocalTime }
-import ./drive { Kmh, Pace, Route, Speeds }
+import ./drive { RouteSpeed, Pace, Route, RouteSpeeds }
 import ./refusal { Refusal }
 import ./ride { Extra, ExtraName }
 import ./tariff { Fee, Night, Price, Rate, Rates, Tariff }
-import ./wheel { Calibration, Run, RunLength, Speed }
+import ./wheel { Calibration, Run, RunLength, ChangeoverSpeed }
 
 // This keeps one request from holding the meter for long.
 const max_seconds_per_request = clock.seconds_per_day
@@ -87,30 +87,38 @@ fn parse_named_ride(words: [Str]) -> Size? {
   number
 }
 
-// ## Pulses
+// ## Pulses and routes
+
+// Runs and legs are written alike: "40" is one second of 40, and "40x60" is 60 such seconds.
+fn parse_timed<T>(words: [Str], make: fn(Int, RunLength) -> T fails Refusal) -> List<T> {
+  if words.is_empty() { fail Refusal.bad_argument }
+  var items = List<T>(), total_seconds = 0
+  for word in words {
+    (number, length) = word.cut('x')
+    seconds = RunLength.of(parse_number(length else "1")) else fail Refusal.bad_argument
+    total_seconds += seconds
+    if total_seconds > max_seconds_per_request { fail Refusal.bad_argument }
+    items.push(make(parse_number(number), seconds))
+  }
+
+  items
+}
 
 fn parse_runs(words: [Str]) -> List<Run> {
-  var runs = List<Run>(), seconds = 0
-  for word in words {
-    run = parse_run(word)
-    seconds += run.seconds
-    if seconds > max_seconds_per_request { fail Refusal.bad_argument }
-    runs.push(run)
-  }
-
-  runs
+  parse_timed(words, (pulses, seconds) => Run {
+    pulses: Size.of(pulses) else fail Refusal.bad_argument,
+    seconds,
+  })
 }
 
-// "40" is a second with 40 pulses, and "40x60" is 60 such seconds.
-fn parse_run(word: Str) -> Run {
-  (pulses, seconds) = word.cut('x')
-  Run {
-    pulses: Size.of(parse_number(pulses)) else fail Refusal.bad_argument,
-    seconds: RunLength.of(parse_number(seconds else "1")) else fail Refusal.bad_argument,
-  }
-}
+data Leg { kmh: RouteSpeed, seconds: RunLength }
 
-// ## Routes
+fn parse_legs(words: [Str]) -> List<Leg> {
+  parse_timed(words, (kmh, seconds) => Leg {
+    kmh: RouteSpeed.of(kmh) else fail Refusal.bad_argument,
+    seconds,
+  })
+}
 
 // The words are `[pace=N] [repeat] leg …`.
 fn parse_route(words: [Str]) -> Route {
@@ -122,17 +130,13 @@ fn parse_route(words: [Str]) -> Route {
 
   repeats = rest.first() == "repeat"
   if repeats { rest = rest[1..] }
-  Route { speeds: Frozen.of(parse_legs(rest)), pace, repeats }
+  Route { speeds: Frozen.of(speeds_of(parse_legs(rest))), pace, repeats }
 }
 
-// A leg is written like a run, with a speed in place of its pulses.
-fn parse_legs(words: [Str]) -> Speeds {
-  var speeds = List<Kmh>()
-  for leg in parse_runs(words) {
-    speeds.grow_by(leg.seconds, Kmh.of(leg.pulses) else fail Refusal.bad_argument)
-  }
-
-  Speeds.of(speeds) else fail Refusal.bad_argument
+fn speeds_of(legs: [Leg]) -> RouteSpeeds {
+  var speeds = List<RouteSpeed>()
+  for leg in legs { speeds.grow_by(leg.seconds, leg.kmh) }
+  RouteSpeeds.of(speeds) else fail Refusal.bad_argument
 }
 
 // ## Tariffs
@@ -142,7 +146,8 @@ fn parse_tariff(words: [Str]) -> Tariff {
   var fields = Fields(words)
   tariff = Tariff {
     flag_fall: parse_fee(fields.remove("flag_fall")),
-    slow_kmh: Speed.of(parse_number(fields.remove("slow_kmh"))) else fail Refusal.bad_argument,
+    slow_kmh: ChangeoverSpeed.of(parse_number(fields.remove("slow_kmh")))
+      else fail Refusal.bad_argument,
     day_rates: parse_rates(edit fields, prefix: ""),
     night: if fields.unread.has("night") { parse_night(edit fields) } else { none },
     minimum: if fields.unread.has("minimum") { parse_fee(fields.remove("minimum")) } else { 0 },

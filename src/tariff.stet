@@ -1,6 +1,6 @@
 // The prices that a meter is loaded with.
 import ./clock { LocalTime, MinuteOfDay }
-import ./wheel { Speed }
+import ./wheel { ChangeoverSpeed }
 
 // An amount that's charged as it is, in whole rupees.
 pub type Fee = Int where 0 <= it <= 100_000
@@ -18,8 +18,8 @@ pub data Rates { per_km: Rate, per_minute: Rate }
 pub data Night { from: MinuteOfDay, until: MinuteOfDay, rates: Rates } where from != until
 
 pub data Tariff {
-  flag_fall: Fee,   // What a ride costs as soon as it begins.
-  slow_kmh: Speed,  // Below this speed, traffic is slow.
+  flag_fall: Fee,             // What a ride costs as soon as it begins.
+  slow_kmh: ChangeoverSpeed,  // Below this speed, traffic is slow.
   day_rates: Rates,
   night: Night?,
   minimum: Fee,  // The least that a ride costs, before its extras.

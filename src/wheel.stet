@@ -11,11 +11,12 @@ const max_calibration = 1_000_000
 pub const default_calibration: Calibration = 3_600
 
 // No taxi goes faster than this.
-const top_kmh = 200
+const max_plausible_kmh = 200
 
-pub const max_pulses_per_second = (top_kmh * max_calibration).ceil_div(3_600)
+pub const max_pulses_per_second = (max_plausible_kmh * max_calibration).ceil_div(3_600)
 
-pub type Speed = Int where 1 <= it <= top_kmh
+// In km/h. A taxi is charged by time below this speed, and by distance from it on.
+pub type ChangeoverSpeed = Int where 1 <= it <= max_plausible_kmh
 
 // The wheel gives this many pulses in each of this many seconds.
 pub data Run { pulses: Size, seconds: RunLength }
@@ -25,11 +26,11 @@ pub type RunLength = Int where 1 <= it <= clock.seconds_per_day
 // Returns whether a taxi could give this many pulses in one second. The limit is rounded up, since
 // a second may finish a pulse that the one before it began.
 pub fn is_plausible(pulses: Size, calibration: Calibration) -> Bool {
-  claim result == ((pulses - 1) * 3_600 < top_kmh * calibration)
+  claim result == ((pulses - 1) * 3_600 < max_plausible_kmh * calibration)
 
-  pulses <= (top_kmh * calibration).ceil_div(3_600)
+  pulses <= (max_plausible_kmh * calibration).ceil_div(3_600)
 }
 
-pub fn is_slower_than(kmh: Speed, pulses: Size, calibration: Calibration) -> Bool {
+pub fn is_slower_than(kmh: ChangeoverSpeed, pulses: Size, calibration: Calibration) -> Bool {
   pulses < (kmh * calibration).ceil_div(3_600)
 }
