@@ -1,10 +1,10 @@
 // Parses a line into a request. README.md lists the commands.
 import ./clock { LocalTime }
-import ./drive { RouteSpeed, Pace, Route, RouteSpeeds }
+import ./drive { Pace, Route, RouteSpeed, RouteSpeeds }
 import ./refusal { Refusal }
 import ./ride { Extra, ExtraName }
 import ./tariff { Fee, Night, Price, Rate, Rates, Tariff }
-import ./wheel { Calibration, Run, RunLength, ChangeoverSpeed }
+import ./wheel { Calibration, ChangeoverSpeed, Run, RunLength }
 
 // This keeps one request from holding the meter for long.
 const max_seconds_per_request = clock.seconds_per_day
@@ -34,34 +34,33 @@ pub fn is_blank(line: [u8]) -> Bool { line.all(c => c is ' ' | '\t') }
 pub fn parse(line: [u8]) -> Request {
   text = line.utf8() else fail Refusal.unknown_command
   words = text.words().list()
-  match words[..] {
-    ["TARIFF"] => :query(:tariff)
-    ["TARIFF", ..] => :command(:load_tariff(parse_tariff(words[1..])))
-    ["CALIBRATION"] => :query(:calibration)
-    ["CALIBRATION", pulses] =>
-      :command(:calibrate(Calibration.of(parse_number(pulses)) else fail Refusal.bad_argument))
-    ["CLOCK"] => :query(:clock)
-    ["CLOCK", now] => :command(:set_clock(clock.parse(now) else fail Refusal.bad_argument))
-    ["PULSES", _, ..] => :command(:pulses(parse_runs(words[1..])))
-    ["HIRE"] => :command(:hire)
-    ["PAUSE", ..] => :command(:pause(parse_named_ride(words[1..])))
-    ["RESUME", ..] => :command(:resume(parse_named_ride(words[1..])))
-    ["EXTRA", name, rupees, ..] =>
-      :command(:add_extra(parse_extra(name, rupees), parse_named_ride(words[3..])))
-    ["END", ..] => :command(:end(parse_named_ride(words[1..])))
-    ["FARE"] => :query(:fare)
-    ["RECEIPT"] => :query(:receipt)
-    ["DRIVE"] => :query(:drive)
-    ["DRIVE", ..] => :command(:drive(parse_route(words[1..])))
-    ["PARK"] => :command(:park)
-    [word, ..] if is_command(word) => fail Refusal.bad_argument
+  name = words.first() else fail Refusal.unknown_command
+  arguments = words[1..]
+  match name {
+    "TARIFF" if arguments.is_empty() => :query(:tariff)
+    "TARIFF" => :command(:load_tariff(parse_tariff(arguments)))
+    "CALIBRATION" if arguments.is_empty() => :query(:calibration)
+    "CALIBRATION" => :command(:calibrate(parse_calibration(arguments)))
+    "CLOCK" if arguments.is_empty() => :query(:clock)
+    "CLOCK" => :command(:set_clock(parse_time(arguments)))
+    "PULSES" => :command(:pulses(parse_runs(arguments)))
+    "HIRE" => without_arguments(arguments, :command(:hire))
+    "PAUSE" => :command(:pause(parse_named_ride(arguments)))
+    "RESUME" => :command(:resume(parse_named_ride(arguments)))
+    "EXTRA" => :command(parse_add_extra(arguments))
+    "END" => :command(:end(parse_named_ride(arguments)))
+    "FARE" => without_arguments(arguments, :query(:fare))
+    "RECEIPT" => without_arguments(arguments, :query(:receipt))
+    "DRIVE" if arguments.is_empty() => :query(:drive)
+    "DRIVE" => :command(:drive(parse_route(arguments)))
+    "PARK" => without_arguments(arguments, :command(:park))
     else => fail Refusal.unknown_command
   }
 }
 
-fn is_command(word: Str) -> Bool {
-  word is "TARIFF" | "CALIBRATION" | "CLOCK" | "PULSES" | "HIRE" | "PAUSE" | "RESUME" | "EXTRA"
-    | "END" | "FARE" | "RECEIPT" | "DRIVE" | "PARK"
+fn without_arguments(arguments: [Str], take request: Request) -> Request {
+  if not arguments.is_empty() { fail Refusal.bad_argument }
+  request
 }
 
 fn parse_number(word: Str) -> Int { word.parse_digits(10) else fail Refusal.bad_argument }
@@ -73,8 +72,25 @@ fn parse_rate(word: Str) -> Rate {
   Rate.of(price) else fail Refusal.bad_argument
 }
 
-fn parse_extra(name: Str, rupees: Str) -> Extra {
-  Extra { name: ExtraName.of(name) else fail Refusal.bad_argument, rupees: parse_fee(rupees) }
+fn parse_calibration(words: [Str]) -> Calibration {
+  [word] = words else fail Refusal.bad_argument
+  Calibration.of(parse_number(word)) else fail Refusal.bad_argument
+}
+
+fn parse_time(words: [Str]) -> LocalTime {
+  [word] = words else fail Refusal.bad_argument
+  clock.parse(word) else fail Refusal.bad_argument
+}
+
+// The words are `name rupees [ride=N]`.
+fn parse_add_extra(words: [Str]) -> Command {
+  [name, rupees, ..] = words else fail Refusal.bad_argument
+  extra = Extra {
+    name: ExtraName.of(name) else fail Refusal.bad_argument,
+    rupees: parse_fee(rupees),
+  }
+
+  :add_extra(extra, parse_named_ride(words[2..]))
 }
 
 // The words are `[ride=N]`. N may be any whole number: one that's too large for a Size is read as
