@@ -78,12 +78,6 @@ fn Meter.check_no_open_ride(self) {
   if @has_open_ride() { fail Refusal.ride_open }
 }
 
-fn Meter.check_not_wrong_ride(self, named_ride: Size?) {
-  if named_ride is some(number) and @has_open_ride() and @ride?.number != number {
-    fail Refusal.wrong_ride
-  }
-}
-
 fn Meter.check_not_driving(self) {
   if @is_driving() { fail Refusal.driving }
 }
@@ -153,9 +147,7 @@ pub fn Meter.set_ride_status(edit self, status: Status, named_ride: Size?) {
   claim @shown_fare() == old @shown_fare()
   claim self == Meter { ..old self, ride: @ride }
 
-  @check_not_wrong_ride(named_ride)
-  edit latest = @ride else fail Refusal.no_ride
-  latest.set_status(status)
+  ride_for(edit @ride, named_ride).set_status(status)
 }
 
 pub fn Meter.add_extra(edit self, extra: Extra, named_ride: Size?) {
@@ -170,9 +162,16 @@ pub fn Meter.add_extra(edit self, extra: Extra, named_ride: Size?) {
 
   claim self == Meter { ..old self, ride: @ride }
 
-  @check_not_wrong_ride(named_ride)
-  edit latest = @ride else fail Refusal.no_ride
-  latest.add_extra(extra)
+  ride_for(edit @ride, named_ride).add_extra(extra)
+}
+
+// The ride that a command acts on. It's the open one, which the command may name or not. This isn't
+// a method, since one that lends the ride would need an exception from the claims on every method.
+fn ride_for(latest: Ride?, named_ride: Size?) -> edit Ride fails Refusal {
+  edit found = latest else fail Refusal.no_ride
+  if not found.is_open() { fail Refusal.no_ride }
+  if named_ride is some(number) and number != found.number { fail Refusal.wrong_ride }
+  found
 }
 
 // A command that names no ride is for whichever one is open.

@@ -84,25 +84,21 @@ pub fn Ride.metered_fare(self) -> Int {
 // How far the ride is short of the minimum. Extras don't count toward that.
 pub fn Ride.top_up(self) -> Int { max(@tariff.minimum - @metered_fare(), 0) }
 
-fn Ride.check_open(self) {
-  if not @is_open() { fail Refusal.no_ride }
-}
-
 // Asking for the status that an open ride already has changes nothing.
 pub fn Ride.set_status(edit self, status: Status) {
-  claim if old @is_open() { succeeds and @status == status } else { fails and not @is_open() }
+  proved require @is_open()
+  claim @status == status
   claim @fare() == old @fare()
 
-  @check_open()
   @status = status
 }
 
 pub fn Ride.add_extra(edit self, extra: Extra) {
-  claim succeeds == (old @is_open() and old @extras.size < 100)
+  proved require @is_open()
+  claim succeeds == (old @extras.size < 100)
   claim @extras == if succeeds { old @extras + [extra] } else { old @extras }
   claim @fare() == old @fare() + if succeeds { extra.rupees } else { 0 }
 
-  @check_open()
   if @extras.size >= max_extras { fail Refusal.too_many_extras }
   @extras.push(extra)
 }
