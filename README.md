@@ -1,13 +1,17 @@
 # Simulated taxi meter
-A TCP server that plays a taxi meter, so that a driver app can be tried without driving around town. You load a tariff, and stream wheel pulses or give it a route to drive. The app hires, pauses and ends rides, adds extras and polls the fare.
+This is a TCP server that plays a taxi meter, so that you can develop a driver app without driving around town. You load a tariff, and then send the meter wheel pulses or give it a route to drive. Your app hires, pauses and ends rides, adds extras, polls the fare and reads the receipt.
+
+Build the server and start it:
 
     stet build
     tmp/main --listen 127.0.0.1:9000
 
-Each server is one meter, which all its connections share. It saves nothing and has no sign-in, so to reach it from a phone, listen only on a network that you trust.
+Each server is one meter, which all its connections share. It has no sign-in, so to reach it from a phone, listen only on a network that you trust. It saves nothing, so to get a new meter, stop it with Ctrl-C and start it again.
+
+To try the examples, connect from another terminal with a line client, such as `nc 127.0.0.1 9000`. Send the lines that are marked `>`, without that mark. **Each of the three examples needs a new server,** since the clock and the ride numbers carry on from one ride to the next.
 
 ## A ride
-Connect with any line client, such as `nc 127.0.0.1 9000`, and send the lines that are marked `>`. Until you change the calibration, the number of pulses in a second is the speed in km/h.
+`PULSES 40x180` is 180 seconds with 40 pulses in each. Until you change the calibration, the number of pulses in a second is the speed in km/h. This ride begins five minutes before the night rates do.
 
     > TARIFF flag_fall=100 slow_kmh=10 per_km=40 per_minute=6 night=22:00-06:00 night_per_km=52.50 night_per_minute=9
     OK
@@ -36,16 +40,25 @@ Connect with any line client, such as `nc 127.0.0.1 9000`, and send the lines th
     item=extra name=toll rupees=60
 
 ## A drive
-To watch a fare tick in the app, give the meter a route. You can then disconnect, and take one ride after another with the app alone.
+To watch a fare tick in real time, give the meter a route to drive. This one has eight minutes of driving, which pass in eight seconds. Start a new server, and send:
 
-    > DRIVE repeat 40x180 0x120 60x180
+    > TARIFF flag_fall=100 slow_kmh=10 per_km=40 per_minute=6
     OK
-    > DRIVE
-    OK status=driving kmh=40 pace=1 seconds=12
-    > PARK
-    OK status=parked seconds=15
+    > HIRE
+    OK ride=1
+    > DRIVE pace=60 40x180 0x120 60x180
+    OK
 
-A leg such as `40x180` is 180 seconds at 40 km/h, and `40` is one second. Speeds are whole numbers from 0 to 1,000, and a route lasts a day at most. With `repeat`, it starts over each time it ends. Put `pace=60` first to have 60 of the meter's seconds pass in each real one. The pace is from 1 to 3,600.
+Meanwhile, `FARE` shows the fare rising, and `DRIVE` alone gives a reply such as `OK status=driving kmh=40 pace=60 seconds=12`. Wait for at least eight seconds, and then send:
+
+    > DRIVE
+    OK status=finished seconds=480
+    > END
+    OK status=ended ride=1 fare=312 seconds=480 implausible_seconds=0
+
+A leg such as `40x180` is 180 seconds at 40 km/h, and `40` is one second. Speeds are whole numbers from 0 to 1,000, and a route lasts a day at most. The pace is how many of the meter's seconds pass in each real one. It's from 1 to 3,600, and is 1 if you leave it out.
+
+With `repeat`, as in `DRIVE repeat 40x180 0x120`, the route starts over each time it ends. You can then disconnect, and take one ride after another with the app alone. `PARK` stops the drive.
 
 - **Time.** Second k falls due k ÷ pace real seconds after the start, whatever happens to the computer's date. Every request finds the seconds that are due counted, and no others.
 - **Pulses.** Each second adds km/h × calibration ÷ 3,600 pulses. The whole ones are judged like any others, and the fraction carries to the next second. So a leg at 900 km/h is implausible, and one at 200 or below never is.
@@ -69,8 +82,10 @@ A second's speed comes from its own pulses alone. So with a low calibration, a s
 
 Night rates apply from the night's first time up to, but not including, its second. Distance and time, by day and by night, are four items. Each is worked out from the whole ride's exact count, and rounded down to whole rupees. The fare is those and the flag fall, or the tariff's `minimum` if that's more, plus the extras.
 
-**The minimum** applies from `HIRE` on, by day and by night, and extras never count toward it. While a ride is short of it, the receipt has one more item for the difference, just before the extras. With `minimum=150` added to the tariff above:
+**The minimum** applies from `HIRE` on, by day and by night, and extras never count toward it. While a ride is short of it, the receipt has one more item for the difference, just before the extras. To see it, start a new server, and send:
 
+    > TARIFF flag_fall=100 slow_kmh=10 per_km=40 per_minute=6 minimum=150
+    OK
     > HIRE
     OK ride=1
     > PULSES 90x20
@@ -133,47 +148,48 @@ If a reply is lost, ask for `RECEIPT` or `CLOCK` before you send `EXTRA` or `PUL
 | `server_full` | There's no room for the connection, which is closed. |
 
 ## What's proved
-The proofs cover the meter's numbers and the receipt's list of items. Reading a request, keeping its changes in the server and printing its reply are only tested. Here, a *command* is a well-formed request to change something, and not one that only asks, such as `FARE`.
+The meter's three promises are proved, for every tariff and every ride:
 
-- No second is charged for both time and distance. Each is counted as the table above says, so pauses and implausible pulses are free.
-- A second is counted toward the night's items only in the tariff's night hours, and toward the day's only outside them.
-- By itself, a ride comes to the flag fall, the day's distance and time at the day rates, and the night's at the night rates. Each of those four is never more than its exact price, and is less than a rupee below it.
-- The fare is the greater of that and the minimum, plus the extras. So it's never less than the minimum plus the extras. Once a ride has reached the minimum by itself, the minimum adds nothing, and the ride never falls short of it again.
-- A receipt's items add up to the fare, and none is negative. A distance or time item has the ride's own meters or seconds and the tariff's rate for its period. The flag fall comes first, and the extras come last, in order. There's a top-up exactly when the ride is short of the minimum. It's for the difference, and comes just before the extras.
-- The same seconds of pulses leave the same meter, and so the same receipt, however they're split into runs and lines, as long as each line is accepted.
-- The tariff and the calibration can't change while a ride is open, and the clock can't be set.
-- A ride starts at the flag fall, or at the minimum if that's more. `PAUSE`, `RESUME` and `END` leave its fare alone, and an extra adds exactly its amount, under its own name.
-- Only `TARIFF` changes the tariff, and only `CALIBRATION` changes the calibration. Only `CLOCK` and pulses, sent or driven, move the clock.
-- Only `HIRE`, `PAUSE`, `RESUME` and `END` change a ride's status, and only `EXTRA` changes an open ride's extras.
-- A command that names its ride never changes another ride.
-- An open ride's fare never goes down. An ended ride doesn't change until the next `HIRE` replaces it.
-- A command is refused exactly when one of these is true:
-  - it's `HIRE` or changes a setting, and a ride is open
-  - it's `PULSES` or sets the clock or the calibration, during a drive
-  - it's `PAUSE`, `RESUME`, `EXTRA` or `END`, and no ride is open, or it names any but the open one
-  - it's `HIRE`, and there's no tariff
-  - it would pass the limit on extras, on a ride's length or on the clock
-- A refused command changes nothing. But if a line of `PULSES` is refused partway, undoing its earlier runs is only tested.
-- No sum of money overflows.
+1. **No moment is charged for both time and distance.** The claim is on `Ride.count_run`, in src/ride.stet.
+2. **A receipt's items are whole rupees and add up to the fare, however often the app polled.** The sum is claimed by `items`, in src/receipt.stet. `FARE` and `RECEIPT` get a meter that they can only read, and a drive comes to the same however often it's asked about.
+3. **The tariff and the calibration can't change while a ride is open,** and the clock can't be set. The claim is on `run`, in src/commands.stet.
 
-Before each request, the meter *catches up*: it counts the seconds of a drive that have fallen due. That the server always does this, and with the right time, is only tested. The rest is proved:
+All the proofs are about the meter's numbers and the receipt's list of items. Reading a request, keeping its changes in the server and printing its reply are only tested. Within that limit, the following are proved too.
 
-- Until the drive stops, catching up counts all the seconds that are due, and no others. With no drive, it changes nothing.
+**Fares.** Each second is counted as the table under "How it charges" says, toward the night's items in the tariff's night hours and toward the day's outside them. Each of those four items is at its own period's rate, is never more than its exact price, and is less than a rupee below it. The fare is those and the flag fall, or the minimum if that's more, plus the extras, and no sum of money overflows. The same seconds of pulses leave the same meter however they're split into runs and lines, as long as each line is accepted.
+
+**Rides.** A ride starts at the flag fall, or at the minimum if that's more. Its fare never goes down, and once it has reached the minimum by itself, it never falls short again. `PAUSE`, `RESUME` and `END` leave the fare alone, and an extra adds exactly its amount, under its own name. An ended ride doesn't change until the next `HIRE` replaces it.
+
+**Receipts.** No item is negative, and a distance or time item has the ride's own meters or seconds and the tariff's rate. The flag fall comes first, and the extras come last, in order. There's a top-up exactly when the ride is short of the minimum. It's for the difference, and comes just before the extras.
+
+**Commands.** A *command* is a well-formed request to change something, and not one that only asks, such as `FARE`. A refused one changes nothing, except that undoing the earlier runs of a line of `PULSES` is only tested. One that names its ride never changes another. Each is refused exactly when this table says, and it changes a setting, the drive, a ride's status or its extras only if its row says so.
+
+| Command | It's refused when | It may change |
+|-|-|-|
+| `TARIFF` | a ride is open | the tariff |
+| `CALIBRATION` | a ride is open, or a drive is going on | the calibration |
+| `CLOCK` | a ride is open, or a drive is going on | the clock |
+| `PULSES` | a drive is going on, or it would pass the clock's end or a ride's 30 days | the clock, and the open ride's counts |
+| `HIRE` | a ride is open, or there's no tariff | the ride, for a new one |
+| `PAUSE`, `RESUME`, `END` | no ride is open, or it names another | the ride's status |
+| `EXTRA` | no ride is open, it names another, or the ride has 100 | the ride's extras |
+| `DRIVE`, `PARK` | never | the drive, and nothing of the ride |
+
+**Drives.** Before each request, the meter *catches up*: it counts the seconds of a drive that have fallen due. That the server always does this, and with the right time, is only tested. The rest is proved:
+
+- Catching up counts all the seconds that are due, and no others, and with no drive it changes nothing. Doing it any number of times leaves the same meter as doing it once, at the last of those times.
 - A drive stops by itself only at the end of a route that doesn't repeat, at a ride's 30 days or at the clock's end. It counts every second up to there, and its status says which it was.
-- At any pace, a drive gives the pulses that are described under "A drive", and leaves the same ride and clock as they would by `PULSES`. Those pulses and the carried fraction come to exactly the distance driven.
-- A drive whose routes have no speed over 200 km/h has no implausible second, at any calibration.
-- Catching up any number of times leaves the same meter as catching up once, at the last of those times.
-- A new route takes over exactly the unfinished second and pulse, and any other drive starts with neither. However often the route changes, each speed counts for just as long as it lasted, so no distance is lost or made up.
-- During a drive, no command moves the clock or changes the calibration. No command but `DRIVE` and `PARK` changes a drive, and those two leave the ride alone.
-
-Apart from catching up, polling can't change a fare, because the compiler gives `FARE` and `RECEIPT` a meter that they can only read.
+- At any pace, a drive gives the pulses that are described under "A drive", and leaves the same ride and clock as they would by `PULSES`. If its routes have no speed over 200 km/h, it has no implausible second, at any calibration.
+- The pulses and the carried fraction come to exactly the distance driven, however often the route changes. A new route takes over exactly the unfinished second and pulse, and any other drive starts with neither.
 
 ## What's only tested
-- Reading requests, including how numbers may be written, the limit of a day for a line of pulses or a route, and turning legs into seconds, and printing replies and receipts. That includes which reason a refusal gives, the count in the reply to `PULSES`, and refusing to show a tariff or a receipt before there is one. Generated rides, with various nights and minimums or none, are compared with a plain model, reply by reply, both directly and through the server.
-- That a ride which has reached the minimum gets, to the letter, the fare and receipt that it would with no minimum.
-- That the server keeps an accepted command's changes, and drops the whole of a line of pulses that's refused partway.
-- That the server catches up before every request, even one that's then refused, and that the computer's date plays no part. Generated drives are compared directly with a plain model that ticks each millisecond, generated sliders are compared with an odometer, and examples go through the server.
-- That a request after a long silence is answered within a second. The most work is a whole ride of 30 days, which `slow/long_silence.py` tries in 12 minutes.
-- Connections: blank, overlong and unfinished lines, the silent hour, the 30 seconds for a line, the reply to both, a full server, many lines sent at once, clients that act at the same time, and shutting down.
+- **Reading requests and printing replies** are tested with examples. That covers how numbers may be written, the limit of a day for a line of pulses or a route, turning legs into seconds, which reason a refusal gives, the count in the reply to `PULSES`, and refusing to show a tariff or a receipt before there is one. Generated rides are also compared with a plain model, reply by reply, both directly and through the server.
+- **A ride that has reached the minimum** is tested to get, to the letter, the fare and receipt that it would with no minimum.
+- **The server** is tested to keep an accepted command's changes, and to drop the whole of a line of pulses that's refused partway.
+- **A drive's timing** is tested through the server: it catches up before every request, even one that's then refused, and the computer's date plays no part. Without a server, generated drives are compared with a plain model that ticks each millisecond, and generated changes of speed with an odometer.
+- **A request after a long silence** is tested to be answered within a second. The most work is a whole ride of 30 days, which `slow/long_silence.py` tries in 12 minutes.
+- **Connections** are tested with blank, overlong and unfinished lines, the silent hour, the 30 seconds for a line, the reply to both, a full server, many lines sent at once, clients that act at the same time, and shutting down.
 
 That a ride's number stays within 2^56, and that a drive has caught up before its route is replaced, are checked at run time.
+
+To check the proofs, run `stet prove`. To run the tests, run `stet test --scripts`.
